@@ -20,6 +20,9 @@ pub fn dot_at(x: Int, y: Int) -> Dot? { Dot { x: try Coordinate.of(x), y: try Co
 // The dot's position in reading order.
 pub fn Dot.index(self) -> Size { (@y + radius) * side + @x + radius }
 
+// The square of the distance from the center.
+pub fn Dot.distance_squared(self) -> Int { @x * @x + @y * @y }
+
 // These go clockwise, as the light does when it cycles through them.
 pub table Direction | dx: Int | dy: Int {
   up                | 0       | -1

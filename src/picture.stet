@@ -1,17 +1,29 @@
 // What's on the sheet under one pattern.
-import ./grid { Dot }
+import ./grid { Direction, Dot }
 import ./symmetry { Pattern }
 
-pub type Paint = paper | ink
+pub table Color | title: Str {
+  rose          | "Rose"
+  poppy         | "Poppy"
+  apricot       | "Apricot"
+  gold          | "Gold"
+  leaf          | "Leaf"
+  teal          | "Teal"
+  sky           | "Sky"
+  violet        | "Violet"
+  paper         | "No color"
+}
+
+pub type Paint = ink | wash(Color)
 
 // Only the entries of homes are used, and every other dot shows the paint of its home.
 pub type Picture { pub readonly pattern: Pattern, paints: [Paint; grid.dot_count] }
 
 pub fn Picture.blank(pattern: Pattern) -> Picture {
   claim result.pattern == pattern
-  claim every dot: Dot { result.at(dot) is :paper }
+  claim every dot: Dot { result.at(dot) == :wash(:paper) }
 
-  Picture { pattern, paints: [:paper; grid.dot_count] }
+  Picture { pattern, paints: [:wash(:paper); grid.dot_count] }
 }
 
 pub fn Picture.at(self, dot: Dot) -> Paint { @paints[@pattern.home(dot).index()] }
@@ -31,6 +43,67 @@ pub fn Picture.draw(edit self, stroke: [Dot]) {
 
     @set(passed, :ink)
   }
+}
+
+// Colors the shape that `spot` is in, and all its twins. A spot on a line isn't in any shape.
+pub fn Picture.fill(edit self, spot: Dot, color: Color) {
+  claim @pattern == old @pattern
+  claim every dot: Dot { (@at(dot) is :ink) == ((old self).at(dot) is :ink) }
+  claim every dot: Dot { @at(dot) == (old self).at(dot) or @at(dot) == :wash(color) }
+
+  for home in @shape_at(spot) { @paints[home.index()] = :wash(color) }
+}
+
+// Returns the homes of the shape that `spot` is in, which stand for the shape and all its twins.
+//
+// The search goes from home to home, so it follows a shape across a seam or off the sheet. It never
+// steps diagonally, since that would slip between the dots of a slanting line.
+pub fn Picture.shape_at(self, spot: Dot) -> List<Dot> {
+  claim every home in result { @paints[home.index()] is not :ink }
+
+  var homes = List<Dot>(), is_seen = [false; grid.dot_count], waiting: List<Dot> = [spot]
+  while waiting.pop() is some(dot) {
+    home = @pattern.home(dot)
+    if is_seen[home.index()] or @paints[home.index()] is :ink { continue }
+    is_seen[home.index()] = true
+    homes.push(home)
+    for direction in sides {
+      if home.step(direction) is some(next) { waiting.push(next) }
+    }
+  }
+
+  homes
+}
+
+const sides: [Direction; 4] = [:up, :right, :down, :left]
+
+// Returns one spot for each shape and its twins, from the center outward.
+pub fn Picture.spots(self) -> List<Dot> {
+  var shapes = List<List<Dot>>(), seen = Set<Dot>()
+  for dot in grid.dots {
+    if @at(dot) is :ink or seen.has(@pattern.home(dot)) { continue }
+    homes = @shape_at(dot)
+    seen.extend(homes)
+    shapes.push(homes)
+  }
+
+  shapes.sort_by(outer_reach)
+  shapes.map(homes => @clearest(homes))
+}
+
+fn outer_reach(homes: List<Dot>) -> Int {
+  homes.map(home => home.distance_squared()).max() else panic("a shape has dots")
+}
+
+// A spot that's clear of the lines is easy to see, and likely to be in a shape in other patterns.
+fn Picture.clearest(self, homes: [Dot]) -> Dot {
+  homes.min_by(home => (@crowding(home), home.distance_squared())) else panic("a shape has dots")
+}
+
+fn Picture.crowding(self, dot: Dot) -> Int {
+  Direction.all.count(
+    direction => not (dot.step(direction) is some(next) and @at(next) is :wash(_))
+  )
 }
 
 // Paints a dot and all its twins.

@@ -1,14 +1,15 @@
 import ./grid { Direction }
 import ./plain { Painter }
 
-// Returns the middle of the sheet, with # for ink.
+// Returns the middle of the sheet, with # for ink and a color's first letter.
 fn middle(picture: Picture, reach: grid.Coordinate) -> Text {
   var rows = List<Text>()
   for y in -reach..=reach {
     var row = ""
     for x in -reach..=reach {
       row.add(match picture.at(Dot { x, y }) {
-        :paper => "."
+        :wash(:paper) => "."
+        :wash(color) => color.name[..1]
         :ink => "#"
       })
     }
@@ -38,4 +39,86 @@ test "a stroke across a seam lands where the plain painter puts it, in every pat
   picture.draw(stroke)
   painter.draw(stroke)
   expect painter.matches(picture)
+}
+
+fn diamond() -> Picture {
+  var picture = Picture.blank(:flower)
+  picture.draw(grid.center.stroke(:right, 4))
+  picture.draw(Dot { x: 4, y: 0 }.stroke(:up_left, 4))
+  picture
+}
+
+test "coloring one shape colors its twins, and doesn't leak through a slanting line" {
+  var picture = diamond()
+  picture.fill(Dot { x: 2, y: 1 }, :rose)
+  expect middle(picture, 4) == """
+    ....#....
+    ...###...
+    ..#r#r#..
+    .#rr#rr#.
+    #########
+    .#rr#rr#.
+    ..#r#r#..
+    ...###...
+    ....#....
+    """
+}
+
+test "a spot on a line colors nothing" {
+  var picture = diamond()
+  picture.fill(grid.center, :rose)
+  expect picture == diamond()
+}
+
+test "twin shapes have one spot, and the background's comes last" {
+  [inside, outside] = diamond().spots() else panic("there should be two")
+  expect diamond().shape_at(inside).size == 2 and diamond().shape_at(outside).size > 200
+}
+
+test "a sheet that's all ink has no shapes" {
+  var picture = Picture.blank(:meadow)
+  picture.draw(grid.dots)
+  expect picture.spots().is_empty()
+}
+
+// Long strokes, so that a few of them enclose something.
+fn scribble(edit picture: Picture, edit painter: Painter, strokes: [(Dot, Direction)]) {
+  for (from, direction) in strokes {
+    picture.draw(from.stroke(direction, 24))
+    painter.draw(from.stroke(direction, 24))
+  }
+}
+
+test "colors land where the plain painter puts them" (
+  pattern: Pattern,
+  strokes: [(Dot, Direction); 4],
+  fills: [(Dot, Color); 2],
+) {
+  var picture = Picture.blank(pattern), painter = Painter.new(pattern)
+  scribble(edit picture, edit painter, strokes)
+  for (spot, color) in fills {
+    picture.fill(spot, color)
+    painter.fill(spot, color)
+  }
+
+  expect painter.matches(picture)
+}
+
+test "every shape has exactly one spot, in every pattern" {
+  pattern = each(Pattern.all)
+  var picture = Picture.blank(pattern), painter = Painter.new(pattern)
+  scribble(edit picture, edit painter, [
+    (Dot { x: -20, y: 4 }, :right),
+    (Dot { x: 4, y: -20 }, :down),
+    (Dot { x: -12, y: -8 }, :down_right),
+  ])
+
+  for spot in picture.spots() {
+    expect picture.at(spot) == :wash(:paper)
+    picture.fill(spot, :teal)
+    painter.fill(spot, :teal)
+    expect painter.matches(picture)
+  }
+
+  expect grid.dots.all(dot => picture.at(dot) != :wash(:paper))
 }

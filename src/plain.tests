@@ -1,7 +1,7 @@
 // A slow, plain painter for tests to compare with. It copies each dot to its twins one move at a
 // time, on a plane that's larger than the sheet, and knows nothing of homes.
 import ./grid { Dot }
-import ./picture { Paint, Picture }
+import ./picture { Color, Paint, Picture }
 import ./symmetry { Pattern }
 
 type Place = (Int, Int)
@@ -48,7 +48,22 @@ pub fn Painter.draw(edit self, stroke: [Dot]) {
   }
 }
 
-fn Painter.at(self, place: Place) -> Paint { @paints.get(place) else :paper }
+pub fn Painter.fill(edit self, spot: Dot, color: Color) {
+  // A rosette ends at every edge of the sheet, and a border at the top and the bottom.
+  width = if @pattern.family() is :rosette { 20 } else { reach }
+  height = if @pattern.family() is :wallpaper { reach } else { 20 }
+  var waiting: List<Place> = [(spot.x, spot.y)], seen = Set<Place>()
+  while waiting.pop() is some(place) {
+    (x, y) = place
+    if x.abs() > width or y.abs() > height or @at(place) is :ink or seen.has(place) { continue }
+    seen.add(place)
+    @paints[place] = :wash(color)
+    waiting.append([(x + 1, y), (x - 1, y), (x, y + 1), (x, y - 1)])
+    waiting.append(moves(@pattern, place))
+  }
+}
+
+fn Painter.at(self, place: Place) -> Paint { @paints.get(place) else :wash(:paper) }
 
 pub fn Painter.matches(self, picture: Picture) -> Bool {
   grid.dots.all(dot => picture.at(dot) == @at((dot.x, dot.y)))
