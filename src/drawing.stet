@@ -1,0 +1,106 @@
+// A piece of work: the marks that the painter made, and the pattern that repeats them.
+//
+// The picture is worked out from those two each time, and never stored. That's why a change of
+// pattern can't damage it.
+import ./grid { Dot, Stroke }
+import ./picture { Color, Picture }
+import ./symmetry { Pattern }
+
+pub type Mark =
+  | line(Stroke)
+  | travel(Stroke)  // a move with the pen lifted
+  | fill(Dot, Color)
+
+pub type Drawing {
+  pub readonly pattern: Pattern,
+  pub readonly marks: List<Mark> = [],
+  pub readonly undone: List<Mark> = [],
+}
+
+pub fn Drawing.new(pattern: Pattern) -> Drawing { Drawing { pattern } }
+
+pub fn Drawing.add(edit self, take mark: Mark) {
+  claim @marks == old @marks + [old mark] and @pattern == old @pattern
+
+  @marks.push(mark)
+  @undone.clear()
+}
+
+// Returns false if there's nothing to undo.
+pub fn Drawing.undo(edit self) -> Bool {
+  @undone.push(@marks.pop() else return false)
+  true
+}
+
+// Returns false if there's nothing to redo.
+pub fn Drawing.redo(edit self) -> Bool {
+  @marks.push(@undone.pop() else return false)
+  true
+}
+
+pub fn Drawing.switch_to(edit self, pattern: Pattern) {
+  claim @pattern == pattern and @marks == old @marks
+
+  @pattern = pattern
+}
+
+// The pen is where its last stroke ended, so an undo takes it back too.
+pub fn Drawing.pen(self) -> Dot {
+  for mark in reverse @marks {
+    if mark is :line(stroke) | :travel(stroke) { return stroke[stroke.size - 1] }
+  }
+
+  grid.center
+}
+
+pub fn Drawing.picture(self) -> Picture {
+  // There's ink at every twin of every line's dots, and nowhere else.
+  claim result.pattern == @pattern
+  claim every dot: Dot { (result.at(dot) is :ink) == is_inked(@pattern, @marks, dot) }
+
+  var sheet = Picture.blank(@pattern)
+  for done, mark in @marks {
+    invariant sheet.pattern == @pattern
+    invariant every dot: Dot {
+      (sheet.at(dot) is :ink) == is_inked(@pattern, @marks[..done], dot)
+    }
+
+    match mark {
+      :line(stroke) => sheet.draw(stroke)
+      :travel(_) => {}
+      :fill(spot, color) => sheet.fill(spot, color)
+    }
+  }
+
+  sheet
+}
+
+spec fn is_inked(pattern: Pattern, marks: [Mark], dot: Dot) -> Bool {
+  any mark in marks {
+    mark is :line(stroke) and picture.passes_twin(pattern, stroke, dot)
+  }
+}
+
+pub fn switching_back_restores_the_picture(drawing: Drawing, others: [Pattern]) -> Bool {
+  claim result
+
+  var changed = copy drawing
+  for other in others { changed.switch_to(other) }
+  changed.switch_to(drawing.pattern)
+  changed.picture() == drawing.picture()
+}
+
+pub fn undo_takes_back_a_mark(drawing: Drawing, mark: Mark) -> Bool {
+  claim result
+
+  var changed = copy drawing
+  changed.add(mark)
+  changed.undo() and changed.picture() == drawing.picture() and changed.pen() == drawing.pen()
+}
+
+pub fn redo_takes_back_an_undo(drawing: Drawing) -> Bool {
+  claim result
+
+  var changed = copy drawing
+  not changed.undo() or (changed.redo() and changed == drawing)
+}
