@@ -1,14 +1,27 @@
 // The drawing table's state, and what each choice does to it. This module uses no ports.
-import ./choices { Choice, Page }
+import ./choices { Choice }
 import ./drawing { Drawing }
 import ./grid { Direction, Stroke }
+import ./light { Light }
+import ./presses { Presses }
 
 const stroke_length = 4
 
+// After a press the light stays a little longer, since the hand has to come off the key.
+const recovery_time = 1s
+
 pub type App {
   pub readonly drawing: Drawing,
-  pub readonly page: Page = :draw,
+  pub light: Light = Light.new(),
   pub readonly is_pen_down: Bool = true,
+
+  // How long the light stays on each choice.
+  pub readonly pace: Duration = 2s,
+  presses: Presses = Presses.new(),
+
+  // When the light last moved or the single key was last heard, and which of those it was.
+  pub readonly waiting_since: Duration = 0s,
+  was_just_pressed: Bool = true,
 
   // What the last choice did, if the picture doesn't show that.
   pub notice: Text = "",
@@ -16,11 +29,36 @@ pub type App {
 
 pub fn App.new() -> App { App { drawing: Drawing.new(:flower) } }
 
+// How long after `waiting_since` the light moves on.
+pub fn App.dwell(self) -> Duration {
+  if @was_just_pressed { @pace + recovery_time } else { @pace }
+}
+
+pub fn App.tick(edit self, now: Duration) {
+  // Waiting moves the light, and does nothing else.
+  claim self == App { ..old self, light: @light, waiting_since: now, was_just_pressed: false }
+  claim @light.page == old @light.page and @light.mode == old @light.mode
+
+  @light.tick()
+  @waiting_since = now
+  @was_just_pressed = false
+}
+
+// Returns the choice that the single key picks. The light waits for as long as the key is held.
+pub fn App.press(edit self, now: Duration) -> Choice? {
+  @waiting_since = now
+  @was_just_pressed = true
+  if @presses.counts(now) { @light.press() } else { none }
+}
+
 pub fn App.choose(edit self, choice: Choice) {
   @notice = ""
   match choice {
     :stroke(direction) => @move_pen(direction)
-    :lift_pen => @is_pen_down = not @is_pen_down
+    :lift_pen => {
+      @is_pen_down = not @is_pen_down
+      @light.open(:draw)
+    }
     :undo => @undo()
   }
 }

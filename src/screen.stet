@@ -4,6 +4,7 @@ import ./app { App }
 import ./art { Accents, Pixel }
 import ./choices { Choice }
 import ./grid { Direction }
+import ./light
 
 const gap = 3
 const panel_width = 30
@@ -13,10 +14,13 @@ const min_rows = art.side.ceil_div(2) + 1
 
 const lowered_pen = Pixel.line(196)
 const lifted_pen = Pixel.line(27)
+const next_stroke = Pixel.line(203)
+const next_twins = Pixel.wash(250)
 
 const plain = Style {}
 const faint = Style { dim: true }
 const strong = Style { bold: true }
+const lit = Style { bold: true, reverse: true }
 
 pub fn has_room(columns: Int, rows: Int) -> Bool { columns >= min_columns and rows >= min_rows }
 
@@ -43,27 +47,61 @@ pub fn draw(edit frame: Frame, state: App) {
 
 fn accents(state: App) -> Accents {
   var shown = Accents()
+  if state.light.lit() is :stroke(direction) { preview_stroke(edit shown, state, direction) }
+  mark_pen(edit shown, state)
+  shown
+}
+
+fn preview_stroke(edit shown: Accents, state: App, direction: Direction) {
+  stroke = state.stroke(direction)
+  if state.is_pen_down {
+    pattern = state.drawing.pattern
+    homes = stroke.map(dot => pattern.home(dot))
+    for dot in grid.dots {
+      if homes.has(pattern.home(dot)) { shown[dot] = next_twins }
+    }
+  }
+
+  for dot in stroke { shown[dot] = next_stroke }
+}
+
+// The pen is a small cross. While it points somewhere it's just a dot, so as not to hide the way.
+fn mark_pen(edit shown: Accents, state: App) {
   pen = state.drawing.pen()
   pixel = if state.is_pen_down { lowered_pen } else { lifted_pen }
   shown[pen] = pixel
+  if state.light.lit() is :stroke(_) { return }
   for direction in [Direction.up, :right, :down, :left] {
     if pen.step(direction) is some(arm) { shown[arm] = pixel }
   }
-
-  shown
 }
 
 fn draw_panel(edit frame: Frame, left: Int, top: Int, state: App) {
   pattern = state.drawing.pattern
   frame.put(left, top, "Gentle Pattern Painter", strong)
   frame.put(left, top + 1, "{pattern.title} {pattern.family().name}", plain)
-  for position, choice in state.page.choices() {
+  for position, choice in state.light.page.choices() {
     row = top + 3 + position
-    frame.put(left, row, "  {title(state, choice)}", plain)
+    if state.light.lit() == choice {
+      frame.put(left, row, "> {title(state, choice)}".pad_end(panel_width - 3), lit)
+    } else {
+      frame.put(left, row, "  {title(state, choice)}", plain)
+    }
+
     if choices.shortcut(choice) is some(key) {
       frame.put(left + panel_width - 2, row, "{key}", faint)
     }
   }
+
+  (first, second) = help(state.light.mode)
+  frame.put(left, top + 20, first, plain)
+  frame.put(left, top + 21, second, plain)
+}
+
+table help(mode: light.Mode) -> (Str, Str) {
+  :cycling => ("Space picks what's lit.", "No hurry: it comes again.")
+  :still   => ("Tab moves, and Enter picks.", "Space picks and cycles on.")
+  :off     => ("Space starts the light.", "Tab moves it by hand.")
 }
 
 fn title(state: App, choice: Choice) -> Text {

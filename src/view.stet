@@ -2,6 +2,7 @@
 import extra/term_ui as ui
 import extra/tui { Key }
 import ./app { App }
+import ./choices { Choice, Page }
 import ./grid { Direction }
 import ./screen
 
@@ -10,24 +11,49 @@ pub fn show(edit state: App) {
   ui.with_size((columns, rows) => {
     // Nobody should draw on a picture that they can't see.
     if screen.has_room(columns, rows) {
-      ui.intercept_keys(event => event is :key(key, :plain) and handle_key(edit state, key))
+      handle_keys(edit state)
+      run_light(edit state)
     }
 
     ui.canvas((edit frame) => screen.draw(edit frame, state))
   })
 }
 
-// Returns false if the key means nothing here.
-fn handle_key(edit state: App, key: Key) -> Bool {
-  if steering(key) is some(direction) {
-    state.choose(:stroke(direction))
-  } else if key is :char(char) and state.page.choice_for(char.lower_ascii()) is some(choice) {
-    state.choose(choice)
-  } else {
-    return false
+// A timer with a new name starts afresh, so each choice gets its whole time.
+fn run_light(edit state: App) {
+  if state.light.mode is :cycling and ui.after("light {state.waiting_since.ms()}", state.dwell()) {
+    state.tick(ui.elapsed())
+  }
+}
+
+fn handle_keys(edit state: App) {
+  now = ui.elapsed()
+  ui.intercept_keys(event => {
+    :key(key, :plain | :shift) = event else return false
+    if read_key(edit state, key, now) is some(choice) { state.choose(choice) }
+    true
+  })
+}
+
+// Returns the choice that a key picks, if any. Every one comes from a page, so the single key can
+// pick it too.
+fn read_key(edit state: App, key: Key, now: Duration) -> Choice? {
+  if key is :enter and state.light.mode is :still { return state.light.lit() }
+  if key is :char(' ') | :enter { return state.press(now) }
+  if key is :tab {
+    state.light.step(is_forward: true)
+    return none
   }
 
-  true
+  choice = try shortcut_choice(state.light.page, key)
+
+  // Someone who uses shortcuts has no need of a moving light.
+  state.light.switch_off()
+  choice
+}
+
+fn shortcut_choice(page: Page, key: Key) -> Choice? {
+  if key is :char(char) { page.choice_for(char.lower_ascii()) } else { :stroke(try steering(key)) }
 }
 
 // The diagonals are the corners of a number pad with Num Lock off.

@@ -23,6 +23,32 @@ fn Table.type_keys(edit self, keys: Str) {
   _ = @frame()
 }
 
+// Lets time pass, with a frame whenever a timer is due.
+fn Table.wait(edit self, time: Duration) {
+  var left = time
+  while left > 0s {
+    step = min(left, @session.next_timeout() else left)
+    @session.advance(step)
+    _ = @frame()
+    left -= step
+  }
+}
+
+// Waits until the screen shows the light on this title, and then presses the single key.
+fn Table.pick(edit self, title: Str) {
+  for _ in 0..30 {
+    if @text().contains("> {title} ") {
+      @wait(800ms)
+      @type_keys(" ")
+      return
+    }
+
+    @wait(@session.next_timeout() else panic("the light has stopped"))
+  }
+
+  panic("the light never came to {title}")
+}
+
 fn after_typing(keys: Str) -> Table {
   var desk = Table.new()
   desk.type_keys(keys)
@@ -53,4 +79,54 @@ test "a window that's too small says so, and takes no strokes" {
 test "a window of any size can be drawn" (columns: u8, rows: u8) {
   var desk = Table.new((columns, rows))
   expect desk.text().contains("Undo") == (columns >= 78 and rows >= 24)
+}
+
+test "the single key draws in each direction" {
+  var desk = Table.new()
+  for title in ["↗ Up and right", "→ Right", "→ Right", "↑ Up"] { desk.pick(title) }
+  expect desk.state.drawing.pen() == Dot { x: 12, y: -8 }
+}
+
+test "the light stays for its whole time, and longer after a press" {
+  var desk = Table.new()
+  desk.wait(2900ms)
+  desk.type_keys(" ")
+  desk.wait(2999ms)
+  expect desk.text().contains("> ↑ Up ")
+  desk.wait(2s)
+  expect desk.text().contains("> ↗ Up and right")
+  desk.wait(1ms)
+  expect desk.text().contains("> → Right")
+}
+
+test "a held key makes one stroke, and the light waits for it" {
+  var desk = after_typing(each(" ", "\r"))
+  desk.wait(500ms)
+  for _ in 0..200 {
+    desk.type_keys(" ")
+    desk.wait(40ms)
+  }
+
+  expect desk.state.drawing.marks.size == 1 and desk.text().contains("> ↑ Up ")
+}
+
+test "a long wait changes nothing, and the choices still come round" {
+  var desk = after_typing(" ")
+  before = copy desk.state.drawing
+  desk.wait(10m)
+  expect desk.state.drawing == before
+  desk.pick("Undo")
+  expect desk.state.drawing.marks.is_empty()
+}
+
+test "Tab and Enter work with no timer at all" {
+  var desk = after_typing("\t\t\r\r")
+  expect desk.state.drawing.pen() == Dot { x: 8, y: 0 } and desk.session.next_timeout() is none
+}
+
+test "a shortcut puts the light out, and the single key brings it back without drawing" {
+  var desk = after_typing("6")
+  expect desk.state.light.lit() is none
+  desk.type_keys(" ")
+  expect desk.state.drawing.marks.size == 1 and desk.text().contains("> ↑ Up ")
 }

@@ -1,0 +1,94 @@
+// The light that cycles through a page's choices, so that a single key can pick any of them.
+import ./choices { Choice, Page }
+
+pub type Mode =
+  | cycling
+  | still  // someone is moving it by hand
+  | off
+
+pub type Light {
+  pub readonly page: Page = :draw,
+  pub readonly position: Size = 0,
+  pub readonly mode: Mode = :cycling,
+}
+  claim @position < @page.choices().size
+
+pub fn Light.new() -> Light { Light {} }
+
+pub fn Light.lit(self) -> Choice? {
+  if @mode is :off { none } else { @page.choices()[@position] }
+}
+
+// This is all that the passing of time does.
+pub fn Light.tick(edit self) {
+  claim @page == old @page and @mode == old @mode
+
+  if @mode is :cycling { @position = (@position + 1) % @page.choices().size }
+}
+
+// The single key picks what's lit, and always leaves the light cycling. So whatever state a helper
+// left it in, the painter can carry on alone.
+pub fn Light.press(edit self) -> Choice? {
+  claim result == (old self).lit() and @mode is :cycling and @page == old @page
+
+  picked = @lit()
+  @mode = :cycling
+  picked
+}
+
+// Moves the light by hand. If it was off, it only comes on.
+pub fn Light.step(edit self, is_forward: Bool) {
+  count = @page.choices().size
+  if @mode is not :off {
+    @position = (@position + if is_forward { 1 } else { count - 1 }) % count
+  }
+
+  @mode = :still
+}
+
+pub fn Light.switch_off(edit self) {
+  @mode = :off
+  @position = 0
+}
+
+pub fn Light.open(edit self, page: Page) {
+  claim @page == page and @position == 0 and @mode == old @mode
+
+  @position = 0
+  @page = page
+}
+
+// From any state of a cycling light, each choice on its page is lit within one round. That's true
+// again after a miss, however many rounds have gone by.
+pub fn every_choice_comes_round(start: Light, wanted: Size) -> Bool {
+  require start.mode is :cycling, wanted < start.page.choices().size
+  claim result
+
+  offered = start.page.choices()
+  wait = wanted - start.position + if wanted < start.position { offered.size } else { 0 }
+  var light = copy start
+  for ticks in 0..wait {
+    invariant light.page == start.page and light.mode is :cycling
+    invariant light.position == start.position + ticks
+      or light.position == start.position + ticks - offered.size
+
+    light.tick()
+  }
+
+  wait < offered.size and light.press() == offered[wanted]
+}
+
+test "a light that's off comes on without picking anything" {
+  var light = Light.new()
+  light.switch_off()
+  light.tick()
+  expect light.press() is none and light.lit() == :stroke(:up)
+}
+
+test "a light that's moved by hand wraps, and waits for the single key" {
+  var light = Light.new()
+  light.step(is_forward: false)
+  light.tick()
+  expect light.lit() == light.page.choices().last()
+  expect light.press() is not none and light.mode is :cycling
+}

@@ -1,0 +1,39 @@
+// Tells a press of the single key from a tremor or a key that's held down. A terminal doesn't
+// report releases, so the timing is all that there is to go by.
+
+// This is longer than the usual wait before a held key starts to repeat.
+const settling_time = 750ms
+
+// Once it has started, a held key repeats faster than this.
+const repeat_gap = 250ms
+
+// Times are measured from the start of the program.
+pub type Presses { last_counted: Duration? = none, last_heard: Duration? = none }
+
+pub fn Presses.new() -> Presses { Presses {} }
+
+// Notes that the key arrived, and returns whether it's a new press.
+pub fn Presses.counts(edit self, now: Duration) -> Bool {
+  is_echo = (@last_counted is some(counted) and now - counted < settling_time)
+    or (@last_heard is some(heard) and now - heard < repeat_gap)
+  @last_heard = now
+  if not is_echo { @last_counted = now }
+  not is_echo
+}
+
+fn counted(times_ms: [Int]) -> List<Int> {
+  var presses = Presses.new()
+  times_ms.filter(time => presses.counts(Duration.from_ms(time)))
+}
+
+test "a key that's held for a minute counts once" {
+  expect counted([0] + List.filled_by(2000, i => 660 + 30 * i)) == [0]
+}
+
+test "a tremor counts once, and the next press counts" {
+  expect counted([0, 90, 400, 1000]) == [0, 1000]
+}
+
+test "steady quick tapping isn't locked out" {
+  expect counted([0, 400, 800, 1200, 1600]) == [0, 800, 1600]
+}
