@@ -1,8 +1,9 @@
 // The drawing table's state, and what each choice does to it. This module uses no ports.
-import ./choices { Choice }
+import ./choices { Choice, Page }
 import ./drawing { Drawing }
-import ./grid { Direction, Stroke }
+import ./grid { Direction, Dot, Stroke }
 import ./light { Light }
+import ./picture { Color }
 import ./presses { Presses }
 
 const stroke_length = 4
@@ -14,6 +15,10 @@ pub type App {
   pub readonly drawing: Drawing,
   pub light: Light = Light.new(),
   pub readonly is_pen_down: Bool = true,
+
+  // A dot in the chosen shape. The shape stops glowing once it's painted, to show its new color.
+  chosen: Dot = grid.center,
+  pub readonly is_glowing: Bool = true,
 
   // How long the light stays on each choice.
   pub readonly pace: Duration = 2s,
@@ -59,7 +64,10 @@ pub fn App.choose(edit self, choice: Choice) {
       @is_pen_down = not @is_pen_down
       @light.open(:draw)
     }
+    :hop => @hop()
+    :paint(color) => @paint(color)
     :undo => @undo()
+    :open(page) => @open(page)
   }
 }
 
@@ -77,6 +85,47 @@ fn App.move_pen(edit self, direction: Direction) {
   }
 }
 
+// Returns a dot in the chosen shape, or none if the sheet is all ink.
+pub fn App.spot(self) -> Dot? {
+  sheet = @drawing.picture()
+  if sheet.at(@chosen) is :ink { sheet.spots().first() } else { @chosen }
+}
+
+fn App.choose_shape(edit self, spot: Dot) {
+  @chosen = spot
+  @is_glowing = true
+}
+
+fn App.hop(edit self) {
+  sheet = @drawing.picture()
+  spots = sheet.spots()
+  homes = sheet.shape_at(@spot() else return @note_no_shapes())
+  position = spots.find_where(spot => homes.has(spot)) else panic("every shape has a spot")
+  @choose_shape(spots[(position + 1) % spots.size])
+  if spots.size == 1 { @notice = "Lines that meet will make more shapes." }
+}
+
+fn App.paint(edit self, color: Color) {
+  spot = @spot() else return @note_no_shapes()
+  if @drawing.picture().at(spot) != :wash(color) { @drawing.add(:fill(spot, color)) }
+  @is_glowing = false
+  @light.open(:color)
+}
+
+fn App.note_no_shapes(edit self) { @notice = "The lines have left no room for color." }
+
+fn App.open(edit self, page: Page) {
+  @light.open(page)
+  if page is :color {
+    sheet = @drawing.picture()
+    spots = sheet.spots()
+    first_bare = spots.first_where(spot => sheet.at(spot) == :wash(:paper))
+    @choose_shape(first_bare else spots.first() else return @note_no_shapes())
+  }
+}
+
+// Undoing a color goes back to its shape, ready for another.
 fn App.undo(edit self) {
+  if @drawing.marks.last() is :fill(spot, _) { @choose_shape(spot) }
   if not @drawing.undo() { @notice = "There's nothing to undo." }
 }

@@ -22,3 +22,44 @@ test "undo takes the pen back too" {
   expect after([:stroke(:up), :stroke(:left), :undo]).drawing.pen() == Dot { x: 0, y: -4 }
   expect after([:undo]).notice == "There's nothing to undo."
 }
+
+// Two kinds of triangle around the center, and the background.
+const star: List<Choice> = [
+  :stroke(:right),
+  :stroke(:right),
+  :stroke(:down),
+  :stroke(:down),
+  :stroke(:up_left),
+  :stroke(:up_left),
+  :stroke(:down_right),
+  :stroke(:up_right),
+  :open(:color),
+]
+
+fn color_at(app: App, x: grid.Coordinate, y: grid.Coordinate) -> Color? {
+  if app.drawing.picture().at(Dot { x, y }) is :wash(color) { color } else { none }
+}
+
+test "hops go outward through the shapes, and then start again" {
+  app = after(star + [:paint(:rose), :hop, :paint(:gold), :hop, :paint(:sky), :hop])
+  expect color_at(app, 4, 1) == :rose and color_at(app, -1, -4) == :rose
+  expect color_at(app, 7, 4) == :gold and color_at(app, 20, 20) == :sky
+  expect app.spot() == after(star).spot()
+}
+
+test "coloring starts again at the first bare shape" {
+  app = after(star + [:paint(:rose), :open(:draw), :open(:color)])
+  expect app.spot() == after(star + [:hop]).spot()
+}
+
+test "undoing a color goes back to its shape" {
+  app = after(star + [:paint(:rose), :paint(:rose), :hop, :undo, :paint(:teal)])
+  expect app.drawing == after(star + [:paint(:teal)]).drawing
+}
+
+test "a sheet that's all ink says that there's nothing to color" {
+  var app = App.new()
+  app.drawing.add(:line(grid.dots))
+  app.choose(each(:open(:color), :hop, :paint(:rose)))
+  expect app.notice.contains("no room") and app.drawing.marks.size == 1
+}

@@ -1,18 +1,24 @@
 // Everything that the painter can ask for, and the pages that offer it.
 import ./grid { Direction }
+import ./picture { Color }
 
-pub type Page = draw
+pub type Page = draw | color
 
 pub type Choice =
   | stroke(Direction)
   | lift_pen  // or lower it
+  | hop       // to the next shape
+  | paint(Color)
   | undo
+  | open(Page)
 
 pub type Choices = List<Choice> where it.size > 0
 
 pub fn Page.choices(self) -> Choices {
   match self {
-    :draw => Direction.all.map(direction => Choice.stroke(direction)) + [:lift_pen, :undo]
+    :draw =>
+      Direction.all.map(direction => Choice.stroke(direction)) + [:lift_pen, :undo, :open(:color)]
+    :color => [Choice.hop] + Color.all.map(color => Choice.paint(color)) + [:undo, :open(:draw)]
   }
 }
 
@@ -28,6 +34,11 @@ pub table shortcut(choice: Choice) -> Char? {
   :stroke(:up_left)    => '7'
   :lift_pen            => 'l'
   :undo                => 'u'
+  :hop                 => 'n'
+  :paint(:paper)       => '0'
+  :paint(color)        => Char(u8('1' + Int(color)))
+  :open(:draw)         => 'd'
+  :open(:color)        => 'c'
 }
 
 pub fn Page.choice_for(self, key: Char) -> Choice? {

@@ -5,6 +5,7 @@ import ./art { Accents, Pixel }
 import ./choices { Choice }
 import ./grid { Direction }
 import ./light
+import ./picture { Picture }
 
 const gap = 3
 const panel_width = 30
@@ -16,6 +17,8 @@ const lowered_pen = Pixel.line(196)
 const lifted_pen = Pixel.line(27)
 const next_stroke = Pixel.line(203)
 const next_twins = Pixel.wash(250)
+const glow = Pixel.wash(231)
+const bare_glow = Pixel.wash(248)
 
 const plain = Style {}
 const faint = Style { dim: true }
@@ -33,7 +36,8 @@ pub fn draw(edit frame: Frame, state: App) {
 
   // A large window gets a large picture.
   scale = min((frame.columns - gap - panel_width) / art.side, 2 * (frame.rows - 1) / art.side)
-  rows = art.rows(state.drawing.picture(), accents(state), scale)
+  sheet = state.drawing.picture()
+  rows = art.rows(sheet, accents(state, sheet), scale)
   left = (frame.columns - art.side * scale - gap - panel_width) / 2
   top = (frame.rows - rows.size - 1) / 2
   for row, runs in rows {
@@ -45,11 +49,32 @@ pub fn draw(edit frame: Frame, state: App) {
   draw_panel(edit frame, left + art.side * scale + gap, top, state)
 }
 
-fn accents(state: App) -> Accents {
+fn accents(state: App, sheet: Picture) -> Accents {
   var shown = Accents()
-  if state.light.lit() is :stroke(direction) { preview_stroke(edit shown, state, direction) }
-  mark_pen(edit shown, state)
+  match state.light.page {
+    :draw => {
+      if state.light.lit() is :stroke(direction) { preview_stroke(edit shown, state, direction) }
+      mark_pen(edit shown, state)
+    }
+    :color => mark_shape(edit shown, state, sheet)
+  }
+
   shown
+}
+
+// The chosen shape and its twins try on the color that's lit, or else glow in a checked pattern.
+fn mark_shape(edit shown: Accents, state: App, sheet: Picture) {
+  homes = Set.of(sheet.shape_at(state.spot() else return))
+  for dot in grid.dots {
+    if not homes.has(sheet.pattern.home(dot)) { continue }
+    if state.light.lit() is :paint(color) {
+      shown[dot] = :wash(art.shade(color))
+    } else if state.is_glowing and (dot.x + dot.y) % 2 == 0 {
+      shown[dot] = glow
+    } else if state.is_glowing and sheet.at(dot) == :wash(:paper) {
+      shown[dot] = bare_glow
+    }
+  }
 }
 
 fn preview_stroke(edit shown: Accents, state: App, direction: Direction) {
@@ -88,6 +113,10 @@ fn draw_panel(edit frame: Frame, left: Int, top: Int, state: App) {
       frame.put(left, row, "  {title(state, choice)}", plain)
     }
 
+    if choice is :paint(color) {
+      frame.put(left + 12, row, "      ", Style { background: :numbered(art.shade(color)) })
+    }
+
     if choices.shortcut(choice) is some(key) {
       frame.put(left + panel_width - 2, row, "{key}", faint)
     }
@@ -108,7 +137,11 @@ fn title(state: App, choice: Choice) -> Text {
   match choice {
     :stroke(direction) => direction_title(direction)
     :lift_pen => if state.is_pen_down { "Lift the pen" } else { "Lower the pen" }
+    :hop => "Next shape"
+    :paint(color) => color.title
     :undo => "Undo"
+    :open(:draw) => "Draw"
+    :open(:color) => "Color the shapes"
   }
 }
 

@@ -40,8 +40,8 @@ fn handle_keys(edit state: App) {
 fn read_key(edit state: App, key: Key, now: Duration) -> Choice? {
   if key is :enter and state.light.mode is :still { return state.light.lit() }
   if key is :char(' ') | :enter { return state.press(now) }
-  if key is :tab {
-    state.light.step(is_forward: true)
+  if key is :tab or (key is :up | :down and state.light.page is not :draw) {
+    state.light.step(is_forward: key is not :up)
     return none
   }
 
@@ -53,7 +53,8 @@ fn read_key(edit state: App, key: Key, now: Duration) -> Choice? {
 }
 
 fn shortcut_choice(page: Page, key: Key) -> Choice? {
-  if key is :char(char) { page.choice_for(char.lower_ascii()) } else { :stroke(try steering(key)) }
+  if key is :char(char) { return page.choice_for(char.lower_ascii()) }
+  if page is :draw { :stroke(try steering(key)) } else { none }
 }
 
 // The diagonals are the corners of a number pad with Num Lock off.

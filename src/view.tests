@@ -130,3 +130,23 @@ test "a shortcut puts the light out, and the single key brings it back without d
   desk.type_keys(" ")
   expect desk.state.drawing.marks.size == 1 and desk.text().contains("> ↑ Up ")
 }
+
+test "one press hops, and another colors all the twins" {
+  var desk = after_typing("662277cn3")
+  expect desk.state.drawing.picture().at(Dot { x: -20, y: 20 }) == :wash(:apricot)
+  desk.type_keys("n8")
+  expect desk.state.drawing.picture().at(Dot { x: -2, y: 6 }) == :wash(:violet)
+}
+
+test "the single key colors shapes, and a color that's only lit isn't kept" {
+  var desk = after_typing("662277 ")
+  for title in ["Color the shapes", "Next shape", "Teal", "Next shape", "Draw"] { desk.pick(title) }
+  expect desk.state.drawing.picture().at(Dot { x: 20, y: 20 }) == :wash(:teal)
+  expect desk.state.drawing.picture().at(Dot { x: 6, y: 2 }) == :wash(:paper)
+}
+
+test "off the drawing page, the arrows move the light and not the pen" {
+  var desk = after_typing("c{up}{up}{right}")
+  expect desk.state.light.lit() == Page.color.choices().last()
+  expect desk.state.drawing.marks.is_empty()
+}
