@@ -67,8 +67,20 @@ pub fn App.choose(edit self, choice: Choice) {
     :hop => @hop()
     :paint(color) => @paint(color)
     :undo => @undo()
+    :redo => if not @drawing.redo() { @notice = "There's nothing to redo." }
+    :switch_to(pattern) => {
+      @drawing.switch_to(pattern)
+      @open(:draw)
+    }
     :open(page) => @open(page)
   }
+}
+
+// The drawing as it would be in the pattern that's lit, so that patterns can be tried on.
+pub fn App.preview(self) -> Drawing {
+  var shown = copy @drawing
+  if @light.lit() is :switch_to(pattern) { shown.switch_to(pattern) }
+  shown
 }
 
 // The stroke that the pen would make in this direction.

@@ -1,8 +1,9 @@
 // Everything that the painter can ask for, and the pages that offer it.
 import ./grid { Direction }
 import ./picture { Color }
+import ./symmetry { Family, Pattern }
 
-pub type Page = draw | color
+pub type Page = draw | color | menu | families | patterns(Family)
 
 pub type Choice =
   | stroke(Direction)
@@ -10,44 +11,62 @@ pub type Choice =
   | hop       // to the next shape
   | paint(Color)
   | undo
+  | redo
+  | switch_to(Pattern)
   | open(Page)
 
 pub type Choices = List<Choice> where it.size > 0
 
+// The light goes through these in order, starting at the first.
 pub fn Page.choices(self) -> Choices {
   match self {
-    :draw =>
-      Direction.all.map(direction => Choice.stroke(direction)) + [:lift_pen, :undo, :open(:color)]
-    :color => [Choice.hop] + Color.all.map(color => Choice.paint(color)) + [:undo, :open(:draw)]
+    :draw => Direction.all.map(direction => Choice.stroke(direction))
+      + [:lift_pen, :undo, :open(:color), :open(:menu)]
+    :color => [Choice.hop]
+      + Color.all.map(color => Choice.paint(color))
+      + [:undo, :open(:draw), :open(:menu)]
+    :menu => [:open(:draw), :open(:color), :open(:families), :redo]
+    :families => Family.all.map(family => Choice.open(:patterns(family))) + [:open(:menu)]
+    :patterns(family) => patterns_of(family) + [:open(:menu)]
   }
+}
+
+fn patterns_of(family: Family) -> List<Choice> {
+  Pattern.all
+    .filter(pattern => pattern.family() == family)
+    .map(pattern => Choice.switch_to(pattern))
 }
 
 // The key that picks this choice at once. The directions are laid out as on a number pad.
 pub table shortcut(choice: Choice) -> Char? {
-  :stroke(:up)         => '8'
-  :stroke(:up_right)   => '9'
-  :stroke(:right)      => '6'
-  :stroke(:down_right) => '3'
-  :stroke(:down)       => '2'
-  :stroke(:down_left)  => '1'
-  :stroke(:left)       => '4'
-  :stroke(:up_left)    => '7'
-  :lift_pen            => 'l'
-  :undo                => 'u'
-  :hop                 => 'n'
-  :paint(:paper)       => '0'
-  :paint(color)        => Char(u8('1' + Int(color)))
-  :open(:draw)         => 'd'
-  :open(:color)        => 'c'
+  :stroke(:up)                         => '8'
+  :stroke(:up_right)                   => '9'
+  :stroke(:right)                      => '6'
+  :stroke(:down_right)                 => '3'
+  :stroke(:down)                       => '2'
+  :stroke(:down_left)                  => '1'
+  :stroke(:left)                       => '4'
+  :stroke(:up_left)                    => '7'
+  :lift_pen                            => 'l'
+  :undo                                => 'u'
+  :hop                                 => 'n'
+  :paint(:paper)                       => '0'
+  :paint(color)                        => Char(u8('1' + Int(color)))
+  :open(:draw)                         => 'd'
+  :open(:color)                        => 'c'
+  :open(:menu)                         => 'm'
+  :open(:families)                     => 'p'
+  :redo                                => 'r'
+  :open(:patterns(_)) or :switch_to(_) => none
 }
 
+// The menu's shortcuts work on every page.
 pub fn Page.choice_for(self, key: Char) -> Choice? {
-  @choices().first_where(choice => shortcut(choice) == key)
+  (@choices() + Page.menu.choices()).first_where(choice => shortcut(choice) == key)
 }
 
-test "each shortcut on a page picks its own choice" {
-  page = each(Page.all)
-  for choice in page.choices() {
+test "each shortcut on a page picks its own choice" (page: Page) {
+  for choice in page.choices() + Page.menu.choices() {
     if shortcut(choice) is some(key) { expect page.choice_for(key) == choice }
   }
 }

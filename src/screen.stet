@@ -6,6 +6,7 @@ import ./choices { Choice }
 import ./grid { Direction }
 import ./light
 import ./picture { Picture }
+import ./symmetry { Family, Pattern }
 
 const gap = 3
 const panel_width = 30
@@ -36,7 +37,7 @@ pub fn draw(edit frame: Frame, state: App) {
 
   // A large window gets a large picture.
   scale = min((frame.columns - gap - panel_width) / art.side, 2 * (frame.rows - 1) / art.side)
-  sheet = state.drawing.picture()
+  sheet = state.preview().picture()
   rows = art.rows(sheet, accents(state, sheet), scale)
   left = (frame.columns - art.side * scale - gap - panel_width) / 2
   top = (frame.rows - rows.size - 1) / 2
@@ -57,6 +58,7 @@ fn accents(state: App, sheet: Picture) -> Accents {
       mark_pen(edit shown, state)
     }
     :color => mark_shape(edit shown, state, sheet)
+    :menu | :families | :patterns(_) => {}
   }
 
   shown
@@ -102,11 +104,12 @@ fn mark_pen(edit shown: Accents, state: App) {
 }
 
 fn draw_panel(edit frame: Frame, left: Int, top: Int, state: App) {
-  pattern = state.drawing.pattern
+  pattern = state.preview().pattern
   frame.put(left, top, "Gentle Pattern Painter", strong)
   frame.put(left, top + 1, "{pattern.title} {pattern.family().name}", plain)
+  frame.put(left, top + 2, recipe(pattern), faint)
   for position, choice in state.light.page.choices() {
-    row = top + 3 + position
+    row = top + 4 + position
     if state.light.lit() == choice {
       frame.put(left, row, "> {title(state, choice)}".pad_end(panel_width - 3), lit)
     } else {
@@ -140,9 +143,38 @@ fn title(state: App, choice: Choice) -> Text {
     :hop => "Next shape"
     :paint(color) => color.title
     :undo => "Undo"
+    :redo => "Redo"
+    :switch_to(pattern) => pattern.title
+    :open(:menu) => "Menu"
+    :open(:families) => "Change the pattern"
+    :open(:patterns(family)) => family_title(family)
     :open(:draw) => "Draw"
     :open(:color) => "Color the shapes"
   }
+}
+
+table family_title(family: Family) -> Str {
+  :rosette   => "Rosettes"
+  :border    => "Borders"
+  :wallpaper => "Wallpapers"
+}
+
+// Says how the pattern repeats a stroke, as in "4 turns, mirror, slides".
+fn recipe(pattern: Pattern) -> Text {
+  turns: Str? = match pattern.turns {
+    :no_turns => none
+    :halves => "2 turns"
+    :quarters => "4 turns"
+  }
+
+  mirror: Str? = match pattern.mirror {
+    :no_mirror => none
+    :left_right | :top_bottom => "mirror"
+    :glide | :diagonal_glide => "glide"
+  }
+
+  slides: Str? = if pattern.slides is :no_slides { none } else { "slides" }
+  [turns, mirror, slides].filter_map(part => part).join(", ")
 }
 
 table direction_title(direction: Direction) -> Str {

@@ -1,5 +1,6 @@
 // A Session runs the view with no terminal.
 import ./grid { Dot }
+import ./symmetry
 
 const up = "\x1b[A"
 const right = "\x1b[C"
@@ -17,6 +18,11 @@ fn Table.frame(edit self) -> tui.Frame {
 }
 
 fn Table.text(edit self) -> Text { @frame().text() }
+
+// The left part of the screen, which has the picture.
+fn Table.art(edit self) -> List<List<Char>> {
+  @text().lines().map(line => copy line.char_list().first_items(46))
+}
 
 fn Table.type_keys(edit self, keys: Str) {
   @session.send_keys(keys)
@@ -37,7 +43,7 @@ fn Table.wait(edit self, time: Duration) {
 // Waits until the screen shows the light on this title, and then presses the single key.
 fn Table.pick(edit self, title: Str) {
   for _ in 0..30 {
-    if @text().contains("> {title} ") {
+    if @text().replace("\n", " ").contains("> {title} ") {
       @wait(800ms)
       @type_keys(" ")
       return
@@ -149,4 +155,31 @@ test "off the drawing page, the arrows move the light and not the pen" {
   var desk = after_typing("c{up}{up}{right}")
   expect desk.state.light.lit() == Page.color.choices().last()
   expect desk.state.drawing.marks.is_empty()
+}
+
+test "a pattern that's lit is shown, but only kept if it's picked" {
+  var desk = after_typing("662277 ")
+  for title in ["Menu", "Change the pattern"] { desk.pick(title) }
+  flower = desk.art()
+  desk.pick("Wallpapers")
+  expect desk.text().contains("Tiles wallpaper") and desk.text().contains("4 turns, mirror, slides")
+  expect desk.art() != flower
+  desk.pick("Menu")
+  expect desk.art() == flower
+}
+
+test "the single key switches to any pattern and back, and the screen is as it was" {
+  pattern = each(symmetry.Pattern.all)
+  var desk = after_typing("662277c3n7m ")
+  before = desk.frame()
+  family = ["Rosettes", "Borders", "Wallpapers"][Int(pattern.family())]
+  for title in ["Change the pattern", family, pattern.title, "Menu"] { desk.pick(title) }
+  expect desk.state.drawing.pattern == pattern
+  for title in ["Change the pattern", "Rosettes", "Flower", "Menu"] { desk.pick(title) }
+  expect tui.Display.new(tui.Modes {}).draw(desk.frame()).bytes
+    == tui.Display.new(tui.Modes {}).draw(before).bytes
+}
+
+test "redo brings back what was undone by mistake" {
+  expect after_typing("66uurr").state.drawing == after_typing("66").state.drawing
 }
