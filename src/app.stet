@@ -6,7 +6,19 @@ import ./light { Light }
 import ./picture { Color }
 import ./presses { Presses }
 
-const stroke_length = 4
+// Every length is even, so that slanting lines always cross on a dot.
+pub table Length | steps: Size {
+  short          | 2
+  medium         | 4
+  long           | 8
+}
+
+// How long the light stays on each choice. Any less, and it would outrun a press's settling time.
+pub type Pace = Duration where it >= fastest_pace, "must be 1s or more"
+
+const fastest_pace = 1s
+const pace_step = 1s
+pub const usual_pace = 2s
 
 // After a press the light stays a little longer, since the hand has to come off the key.
 const recovery_time = 1s
@@ -15,13 +27,13 @@ pub type App {
   pub readonly drawing: Drawing,
   pub light: Light = Light.new(),
   pub readonly is_pen_down: Bool = true,
+  pub readonly length: Length = :medium,
 
   // A dot in the chosen shape. The shape stops glowing once it's painted, to show its new color.
   chosen: Dot = grid.center,
   pub readonly is_glowing: Bool = true,
 
-  // How long the light stays on each choice.
-  pub readonly pace: Duration = 2s,
+  pub readonly pace: Pace,
   presses: Presses = Presses.new(),
 
   // When the light last moved or the single key was last heard, and which of those it was.
@@ -32,7 +44,7 @@ pub type App {
   pub notice: Text = "",
 }
 
-pub fn App.new() -> App { App { drawing: Drawing.new(:flower) } }
+pub fn App.new(pace: Pace = usual_pace) -> App { App { drawing: Drawing.new(:flower), pace } }
 
 // How long after `waiting_since` the light moves on.
 pub fn App.dwell(self) -> Duration {
@@ -53,7 +65,9 @@ pub fn App.tick(edit self, now: Duration) {
 pub fn App.press(edit self, now: Duration) -> Choice? {
   @waiting_since = now
   @was_just_pressed = true
-  if @presses.counts(now) { @light.press() } else { none }
+  if not @presses.counts(now) { return none }
+  @notice = ""
+  @light.press()
 }
 
 pub fn App.choose(edit self, choice: Choice) {
@@ -68,6 +82,13 @@ pub fn App.choose(edit self, choice: Choice) {
     :paint(color) => @paint(color)
     :undo => @undo()
     :redo => if not @drawing.redo() { @notice = "There's nothing to redo." }
+    :change_length => @length = Length.all[(Int(@length) + 1) % Length.all.size]
+    :slower => @set_pace(@pace + pace_step)
+    :faster => @set_pace(max(@pace - pace_step, fastest_pace))
+    :rest => {
+      @light.switch_off()
+      @notice = "Resting. Take all the time you like."
+    }
     :switch_to(pattern) => {
       @drawing.switch_to(pattern)
       @open(:draw)
@@ -85,7 +106,12 @@ pub fn App.preview(self) -> Drawing {
 
 // The stroke that the pen would make in this direction.
 pub fn App.stroke(self, direction: Direction) -> Stroke {
-  @drawing.pen().stroke(direction, stroke_length)
+  @drawing.pen().stroke(direction, @length.steps)
+}
+
+fn App.set_pace(edit self, pace: Pace) {
+  @pace = pace
+  @notice = "The light stays for {pace} on each choice."
 }
 
 fn App.move_pen(edit self, direction: Direction) {

@@ -63,3 +63,13 @@ test "a sheet that's all ink says that there's nothing to color" {
   app.choose(each(:open(:color), :hop, :paint(:rose)))
   expect app.notice.contains("no room") and app.drawing.marks.size == 1
 }
+
+test "strokes come in three lengths" {
+  app = after([:stroke(:up), :change_length, :stroke(:up), :change_length, :stroke(:up)])
+  expect app.drawing.pen() == Dot { x: 0, y: -14 }
+}
+
+test "the light can be made as slow as anyone needs, but never too fast" {
+  expect after(List.filled(100, Choice.slower)).pace == 102s
+  expect after([:faster, :faster, :faster]).pace == 1s
+}

@@ -12,6 +12,10 @@ pub type Choice =
   | paint(Color)
   | undo
   | redo
+  | change_length
+  | slower
+  | faster
+  | rest
   | switch_to(Pattern)
   | open(Page)
 
@@ -25,7 +29,16 @@ pub fn Page.choices(self) -> Choices {
     :color => [Choice.hop]
       + Color.all.map(color => Choice.paint(color))
       + [:undo, :open(:draw), :open(:menu)]
-    :menu => [:open(:draw), :open(:color), :open(:families), :redo]
+    :menu => [
+      :open(:draw),
+      :open(:color),
+      :open(:families),
+      :rest,
+      :redo,
+      :change_length,
+      :slower,
+      :faster,
+    ]
     :families => Family.all.map(family => Choice.open(:patterns(family))) + [:open(:menu)]
     :patterns(family) => patterns_of(family) + [:open(:menu)]
   }
@@ -57,6 +70,10 @@ pub table shortcut(choice: Choice) -> Char? {
   :open(:menu)                         => 'm'
   :open(:families)                     => 'p'
   :redo                                => 'r'
+  :change_length                       => 'e'
+  :slower                              => '-'
+  :faster                              => '+'
+  :rest                                => 'z'
   :open(:patterns(_)) or :switch_to(_) => none
 }
 

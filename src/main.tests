@@ -28,3 +28,8 @@ test "it says so if there's no terminal" {
   Terminal.attached = false
   expect main() == 1 and Log.lines.any(line => line.contains("can't use the terminal"))
 }
+
+test "a pace under a second is refused" {
+  Env.arguments = ["--pace", "0.2s"]
+  expect main() == 2 and Log.lines.any(line => line.contains("must be 1s or more"))
+}

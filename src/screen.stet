@@ -144,6 +144,10 @@ fn title(state: App, choice: Choice) -> Text {
     :paint(color) => color.title
     :undo => "Undo"
     :redo => "Redo"
+    :change_length => "Stroke length: {state.length.name}"
+    :slower => "Slower light"
+    :faster => "Faster light"
+    :rest => "Rest"
     :switch_to(pattern) => pattern.title
     :open(:menu) => "Menu"
     :open(:families) => "Change the pattern"

@@ -183,3 +183,19 @@ test "the single key switches to any pattern and back, and the screen is as it w
 test "redo brings back what was undone by mistake" {
   expect after_typing("66uurr").state.drawing == after_typing("66").state.drawing
 }
+
+test "nothing moves during a rest, and the press that ends it picks nothing" {
+  var desk = Table.new()
+  for title in ["↑ Up", "Menu", "Rest"] { desk.pick(title) }
+  expect desk.session.next_timeout() is none and desk.text().contains("Resting")
+  desk.wait(5h)
+  desk.type_keys(" ")
+  expect desk.text().contains("> Draw") and not desk.text().contains("Resting")
+}
+
+test "the single key slows the light" {
+  var desk = Table.new()
+  for title in ["Menu", "Slower light", "Slower light"] { desk.pick(title) }
+  desk.wait(5s)
+  expect desk.text().contains("> Faster light") and desk.session.next_timeout() == 4s
+}
