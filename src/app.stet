@@ -3,7 +3,7 @@ import ./choices { Choice, Page }
 import ./drawing { Drawing }
 import ./grid { Direction, Dot, Stroke }
 import ./light { Light }
-import ./picture { Color }
+import ./picture { Color, Picture }
 import ./presses { Presses }
 
 // Every length is even, so that slanting lines always cross on a dot.
@@ -23,6 +23,8 @@ pub const usual_pace = 2s
 // After a press the light stays a little longer, since the hand has to come off the key.
 const recovery_time = 1s
 
+pub data Card { name: Text, picture: Picture }
+
 pub type App {
   pub readonly drawing: Drawing,
   pub light: Light = Light.new(),
@@ -39,6 +41,7 @@ pub type App {
   // When the light last moved or the single key was last heard, and which of those it was.
   pub readonly waiting_since: Duration = 0s,
   was_just_pressed: Bool = true,
+  pub readonly last_card: Card? = none,
 
   // What the last choice did, if the picture doesn't show that.
   pub notice: Text = "",
@@ -70,6 +73,7 @@ pub fn App.press(edit self, now: Duration) -> Choice? {
   @light.press()
 }
 
+// The caller saves the card before :save or :new_sheet, and ends the program after :quit.
 pub fn App.choose(edit self, choice: Choice) {
   @notice = ""
   match choice {
@@ -94,7 +98,40 @@ pub fn App.choose(edit self, choice: Choice) {
       @open(:draw)
     }
     :open(page) => @open(page)
+    :save => @notice = @card_notice() else "Draw or color something first."
+    :new_sheet => @start_new_sheet()
+    :quit => {}
   }
+}
+
+// Returns the picture, unless it's blank or is on the last card.
+pub fn App.unsaved(self) -> Picture? {
+  sheet = @drawing.picture()
+  if sheet == Picture.blank(sheet.pattern) or @last_card?.picture == sheet { none } else { sheet }
+}
+
+pub fn App.note_saved(edit self, name: Str) {
+  @last_card = Card { name, picture: @drawing.picture() }
+}
+
+fn App.card_notice(self) -> Text? {
+  card = try @last_card
+  if card.picture == @drawing.picture() { "Your card is saved as {card.name}." } else { none }
+}
+
+fn App.start_new_sheet(edit self) {
+  // A picture that isn't on a card is never cleared away.
+  claim if (old self).unsaved() is not none { @drawing == old @drawing }
+
+  if @unsaved() is not none {
+    @notice = "This picture isn't saved yet."
+    return
+  }
+
+  @notice = @card_notice() else ""
+  @drawing = Drawing.new(@drawing.pattern)
+  @is_pen_down = true
+  @open(:draw)
 }
 
 // The drawing as it would be in the pattern that's lit, so that patterns can be tried on.

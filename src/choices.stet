@@ -3,7 +3,7 @@ import ./grid { Direction }
 import ./picture { Color }
 import ./symmetry { Family, Pattern }
 
-pub type Page = draw | color | menu | families | patterns(Family)
+pub type Page = draw | color | menu | families | patterns(Family) | finish
 
 pub type Choice =
   | stroke(Direction)
@@ -18,6 +18,9 @@ pub type Choice =
   | rest
   | switch_to(Pattern)
   | open(Page)
+  | save
+  | new_sheet
+  | quit
 
 pub type Choices = List<Choice> where it.size > 0
 
@@ -33,6 +36,8 @@ pub fn Page.choices(self) -> Choices {
       :open(:draw),
       :open(:color),
       :open(:families),
+      :save,
+      :open(:finish),
       :rest,
       :redo,
       :change_length,
@@ -41,6 +46,9 @@ pub fn Page.choices(self) -> Choices {
     ]
     :families => Family.all.map(family => Choice.open(:patterns(family))) + [:open(:menu)]
     :patterns(family) => patterns_of(family) + [:open(:menu)]
+
+    // The way back is first, so that a stray second press doesn't end the piece.
+    :finish => [:open(:menu), :new_sheet, :quit]
   }
 }
 
@@ -74,6 +82,10 @@ pub table shortcut(choice: Choice) -> Char? {
   :slower                              => '-'
   :faster                              => '+'
   :rest                                => 'z'
+  :save                                => 's'
+  :open(:finish)                       => 'f'
+  :new_sheet                           => 'n'
+  :quit                                => 'q'
   :open(:patterns(_)) or :switch_to(_) => none
 }
 

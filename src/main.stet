@@ -1,49 +1,68 @@
-// painter
+// painter [FOLDER] [--pace TIME]
 //
-// Runs the drawing table on the terminal.
+// Runs the drawing table on the terminal, and saves the picture however that ends.
 import cli
 import io
 import screen_io { ScreenIo }
 import terminal
 import extra/term_ui as ui
 import ./app { App, Pace }
+import ./art
+import ./cards
 import ./view
+
+// Nothing can replace or remove a card.
+claim never uses files except [io.make_folders, io.list_names, io.save_new]
 
 // A drawing table where one short stroke repeats into a whole pattern.
 data Options {
+  folder: cli.File?,            // where cards are saved, or else in ./cards
   pace: Pace = app.usual_pace,  // how long the light stays on each choice
 }
 
-Options is cli.Cli { pace as "--pace TIME" }
+Options is cli.Cli { folder as "FOLDER", pace as "--pace TIME" }
 
 // How long the program has to finish after a signal such as SIGTERM.
 const time_to_stop = 5s
 
 // Takes over the terminal, runs the view until it ends, and then puts the terminal back.
-fn run_on_screen(edit state: App) -> ui.Ending {
+// Returns the exit code.
+fn run_on_screen(edit state: App, folder: Path) -> u8 {
+  options = ui.Options { uses_mouse: false }
   (ending, received) = terminal.full_screen(time_to_stop, screen => with ScreenIo = screen.io() {
-    ui.run(
-      edit state,
-      ui.Options { uses_mouse: false },
-      (edit draft, edit provider) => with ui.View = edit provider { view.show(edit draft) },
-    )
+    ui.run(edit state, options, (edit draft, edit provider) => with ui.View = edit provider {
+      view.show(edit draft, folder)
+    })
   })
 
   // If a signal stopped the program, it exits by that signal once main has returned.
   if received is some(signal) { Signals.exit_with_signal(signal) }
-  ending
-}
-
-fn main() -> u8 {
-  options = cli.read<Options>("painter") catch e { return cli.report(e) }
-  var state = App.new(options.pace)
-  ending = run_on_screen(edit state) catch e {
-    return io.report(1, "painter: can't use the terminal: {e}")
-  }
-
-  // Save the user's work however it ended, but act on what they chose only after a quit.
   match ending {
     :quit => 0
     :interrupted => 130  // as a shell reports Ctrl-C
   }
+}
+
+fn main() -> u8 {
+  options = cli.read<Options>("painter") catch e { return cli.report(e) }
+  folder: Path = if options.folder is some(named) { named.path() } else { "cards" }
+
+  // It's kinder to find a bad folder now than after the painter has spent their strength.
+  io.make_folders(folder) catch e { return io.report(1, "painter: can't keep cards there: {e}") }
+
+  var state = App.new(options.pace)
+  exit_code = run_on_screen(edit state, folder) catch e {
+    io.report(1, "painter: can't use the terminal: {e}")
+  }
+
+  cards.save_if_new(edit state, folder) catch e {
+    Console.print(art.card(state.drawing.picture()))
+    return io.report(1, "painter: can't save the card, so it's printed above: {e}")
+  }
+
+  if state.last_card is some(card) {
+    Console.print("{art.card(card.picture)}Saved as {folder.display()}/{card.name}")
+  }
+
+  exit_code
 }

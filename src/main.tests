@@ -1,9 +1,11 @@
 // These tests run the real main on a fake terminal. Time is simulated, so waiting takes no time.
 import sockets { FakeSignals }
-import system { FakeEnv, FakeLog, FakeStdin, FakeStdout }
+import system { FakeDisk, FakeEnv, FakeLog, FakeStdin, FakeStdout }
 import unix { FakeTerminal }
+import ./grid
 
 with Env = FakeEnv.new(),
+  Fs, Disk, FileInfo, FileControl = FakeDisk.new(),
   Log = FakeLog.new(),
   Signals = FakeSignals.new(),
   Stdin = FakeStdin { input: [], stays_open: true },
@@ -32,4 +34,42 @@ test "it says so if there's no terminal" {
 test "a pace under a second is refused" {
   Env.arguments = ["--pace", "0.2s"]
   expect main() == 2 and Log.lines.any(line => line.contains("must be 1s or more"))
+}
+
+fn card_after(directions: [grid.Direction]) -> Text {
+  var state = App.new()
+  for direction in directions { state.choose(:stroke(direction)) }
+  art.card(state.drawing.picture())
+}
+
+test "quitting saves the card, shows it and puts the terminal back" {
+  run_as_written()  // If the keys were lost, the program would rightly keep running.
+  Env.arguments = ["ward"]
+  Stdin.after(1s, "63fq")
+  expect main() == 0 and Terminal.mode is :normal
+  expect Fs.files["ward/card-001.txt"] == card_after([:right, :down_right])
+  expect Stdout.out.contains("Saved as ward/card-001.txt")
+}
+
+test "the picture is saved after a signal, and an older card is left alone" {
+  run_as_written()
+  Fs.files["cards/card-001.txt"] = copy "older".bytes
+  Stdin.after(1s, "6")
+  Signals.after(2s, each(:term, :hup, :int))
+  _ = main()
+  expect Fs.files["cards/card-001.txt"] == "older"
+  expect Fs.files["cards/card-002.txt"] == card_after([:right])
+}
+
+test "a card that can't be saved is printed" {
+  run_as_written()
+  Fs.free_bytes = 0
+  Stdin.after(1s, each("6fq", "6\x03"))
+  expect main() == 1 and Stdout.out.contains(card_after([:right]))
+}
+
+test "a folder that can't be made is reported before any drawing" {
+  Fs.files["cards"] = []
+  expect main() == 1 and Log.lines.any(line => line.contains("can't keep cards there"))
+  expect Stdout.out.is_empty()
 }

@@ -58,7 +58,7 @@ fn accents(state: App, sheet: Picture) -> Accents {
       mark_pen(edit shown, state)
     }
     :color => mark_shape(edit shown, state, sheet)
-    :menu | :families | :patterns(_) => {}
+    :menu | :families | :patterns(_) | :finish => {}
   }
 
   shown
@@ -148,6 +148,10 @@ fn title(state: App, choice: Choice) -> Text {
     :slower => "Slower light"
     :faster => "Faster light"
     :rest => "Rest"
+    :save => "Save a card"
+    :open(:finish) => "Finish"
+    :new_sheet => "Save and start afresh"
+    :quit => "Save and quit"
     :switch_to(pattern) => pattern.title
     :open(:menu) => "Menu"
     :open(:families) => "Change the pattern"

@@ -2,16 +2,17 @@
 import extra/term_ui as ui
 import extra/tui { Key }
 import ./app { App }
+import ./cards
 import ./choices { Choice, Page }
 import ./grid { Direction }
 import ./screen
 
 // This runs again after every key or timer, so it changes the state only inside a handler.
-pub fn show(edit state: App) {
+pub fn show(edit state: App, folder: Path) {
   ui.with_size((columns, rows) => {
     // Nobody should draw on a picture that they can't see.
     if screen.has_room(columns, rows) {
-      handle_keys(edit state)
+      handle_keys(edit state, folder)
       run_light(edit state)
     }
 
@@ -26,13 +27,27 @@ fn run_light(edit state: App) {
   }
 }
 
-fn handle_keys(edit state: App) {
+fn handle_keys(edit state: App, folder: Path) {
   now = ui.elapsed()
   ui.intercept_keys(event => {
     :key(key, :plain | :shift) = event else return false
-    if read_key(edit state, key, now) is some(choice) { state.choose(choice) }
+    if read_key(edit state, key, now) is some(choice) { carry_out(edit state, choice, folder) }
     true
   })
+}
+
+fn carry_out(edit state: App, choice: Choice, folder: Path) {
+  if choice is :save | :new_sheet {
+    cards.save_if_new(edit state, folder) catch e {
+      state.notice = "Your picture is still here, but it isn't saved: {e.reason}"
+      return
+    }
+  }
+
+  state.choose(choice)
+
+  // main saves the card, as it does however the program ends.
+  if choice is :quit { ui.quit() }
 }
 
 // Returns the choice that a key picks, if any. Every one comes from a page, so the single key can

@@ -1,6 +1,10 @@
 // A Session runs the view with no terminal.
+import system { FakeDisk }
+import ./art
 import ./grid { Dot }
 import ./symmetry
+
+with Fs, Disk, FileInfo, FileControl = FakeDisk.new()
 
 const up = "\x1b[A"
 const right = "\x1b[C"
@@ -14,13 +18,13 @@ fn Table.new(size: (Int, Int) = (80, 24)) -> Table {
 }
 
 fn Table.frame(edit self) -> tui.Frame {
-  @session.render((edit provider) => with ui.View = edit provider { show(edit @state) })
+  @session.render((edit provider) => with ui.View = edit provider { show(edit @state, "cards") })
 }
 
 fn Table.text(edit self) -> Text { @frame().text() }
 
 // The left part of the screen, which has the picture.
-fn Table.art(edit self) -> List<List<Char>> {
+fn Table.picture_text(edit self) -> List<List<Char>> {
   @text().lines().map(line => copy line.char_list().first_items(46))
 }
 
@@ -160,12 +164,12 @@ test "off the drawing page, the arrows move the light and not the pen" {
 test "a pattern that's lit is shown, but only kept if it's picked" {
   var desk = after_typing("662277 ")
   for title in ["Menu", "Change the pattern"] { desk.pick(title) }
-  flower = desk.art()
+  flower = desk.picture_text()
   desk.pick("Wallpapers")
   expect desk.text().contains("Tiles wallpaper") and desk.text().contains("4 turns, mirror, slides")
-  expect desk.art() != flower
+  expect desk.picture_text() != flower
   desk.pick("Menu")
-  expect desk.art() == flower
+  expect desk.picture_text() == flower
 }
 
 test "the single key switches to any pattern and back, and the screen is as it was" {
@@ -198,4 +202,34 @@ test "the single key slows the light" {
   for title in ["Menu", "Slower light", "Slower light"] { desk.pick(title) }
   desk.wait(5s)
   expect desk.text().contains("> Faster light") and desk.session.next_timeout() == 4s
+}
+
+test "the single key saves a card, and an unchanged picture isn't saved twice" {
+  var desk = after_typing("662277c3 ")
+  for title in ["Menu", "Save a card", "Save a card"] { desk.pick(title) }
+  expect desk.text().contains("saved as card-001.txt") and Fs.files.size == 1
+  expect Fs.files["cards/card-001.txt"] == art.card(desk.state.drawing.picture())
+}
+
+test "a blank sheet makes no card" {
+  var desk = after_typing("s")
+  expect desk.text().contains("Draw or color something first") and Fs.files.is_empty()
+}
+
+test "starting afresh saves the picture, and keeps the pattern" {
+  var desk = after_typing("66 ")
+  for title in ["Menu", "Change the pattern", "Borders", "Vine"] { desk.pick(title) }
+  card = art.card(desk.state.drawing.picture())
+  for title in ["Menu", "Finish", "Save and start afresh"] { desk.pick(title) }
+  expect Fs.files["cards/card-001.txt"] == card
+  expect desk.state.drawing.marks.is_empty() and desk.state.drawing.pattern is :vine
+}
+
+test "on a full disk the picture stays, and can be saved later" {
+  Fs.free_bytes = 0
+  var desk = after_typing("66fn")
+  expect desk.text().contains("isn't saved") and desk.state.drawing.marks.size == 2
+  Fs.free_bytes = 1 << 20
+  desk.type_keys("n")
+  expect Fs.files.has("cards/card-001.txt") and desk.state.drawing.marks.is_empty()
 }
