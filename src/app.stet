@@ -66,6 +66,8 @@ pub fn App.tick(edit self, now: Duration) {
 
 // Returns the choice that the single key picks. The light waits for as long as the key is held.
 pub fn App.press(edit self, now: Duration) -> Choice? {
+  claim result is none or result == old @light.lit()
+
   @waiting_since = now
   @was_just_pressed = true
   if not @presses.counts(now) { return none }
@@ -75,6 +77,15 @@ pub fn App.press(edit self, now: Duration) -> Choice? {
 
 // The caller saves the card before :save or :new_sheet, and ends the program after :quit.
 pub fn App.choose(edit self, choice: Choice) {
+  claim if choice is :open(page) { @light.page == page }
+
+  // A change of pattern leaves the marks alone, and so switching back restores the picture.
+  claim if choice is :switch_to(pattern) {
+    @drawing.pattern == pattern and @drawing.marks == old @drawing.marks
+  }
+
+  claim if choice is :open(_) { @drawing == old @drawing }
+
   @notice = ""
   match choice {
     :stroke(direction) => @move_pen(direction)

@@ -73,3 +73,49 @@ test "the light can be made as slow as anyone needs, but never too fast" {
   expect after(List.filled(100, Choice.slower)).pace == 102s
   expect after([:faster, :faster, :faster]).pace == 1s
 }
+
+// Waits for the light to reach the choice and presses the single key, with no other input.
+fn App.pick(edit self, edit now: Duration, choice: Choice) {
+  for _ in 0..20 {
+    now += 1s
+    if @light.mode is :off {
+      expect @press(now) is none
+    } else if @light.lit() == choice {
+      expect @press(now) == choice
+      return @choose(choice)
+    } else {
+      @tick(now)
+    }
+  }
+
+  panic("the light never came to it")
+}
+
+test "after anything at all, the single key reaches any choice" (
+  before: [Choice; 6],
+  goal: Choice,
+) {
+  var app = after(before), now = 0s
+  if app.light.page is not :menu { app.pick(edit now, :open(:menu)) }
+  route: List<Page> = match goal {
+    :stroke(_) | :lift_pen | :undo | :open(:menu) => [:draw]
+    :hop | :paint(_) => [:color]
+    :open(:patterns(_)) => [:families]
+    :switch_to(pattern) => [:families, :patterns(pattern.family())]
+    :new_sheet | :quit => [:finish]
+    else => []
+  }
+
+  for page in route { app.pick(edit now, :open(page)) }
+  app.pick(edit now, goal)
+}
+
+test "every shape is one color, whatever was drawn, undone or switched" (chosen: [Choice; 24]) {
+  sheet = after(star + chosen).drawing.picture()
+  for dot in grid.dots {
+    for direction in [Direction.right, :down] {
+      next = dot.step(direction) else continue
+      expect sheet.at(dot) is :ink or sheet.at(next) is :ink or sheet.at(dot) == sheet.at(next)
+    }
+  }
+}

@@ -94,6 +94,40 @@ pub fn Page.choice_for(self, key: Char) -> Choice? {
   (@choices() + Page.menu.choices()).first_where(choice => shortcut(choice) == key)
 }
 
+// Every page leads to the menu, and from there two more picks at most open a page with any choice.
+pub proof fn every_choice_can_be_reached(start: Page, choice: Choice) {
+  claim start is :menu or start.choices().has(:open(:menu))
+  claim page_with(choice).choices().has(choice)
+  claim is_near_menu(page_with(choice))
+
+  match choice {
+    :stroke(direction) => prove Page.draw.choices().has(:stroke(direction)) by { cases direction }
+    :paint(color) => prove Page.color.choices().has(:paint(color)) by { cases color }
+    :switch_to(pattern) => prove patterns_of(pattern.family()).has(:switch_to(pattern)) by {
+      cases pattern
+    }
+    :open(:patterns(family)) => prove Page.families.choices().has(choice) by { cases family }
+    else => {}
+  }
+}
+
+spec fn page_with(choice: Choice) -> Page {
+  match choice {
+    :stroke(_) | :lift_pen | :undo | :open(:menu) => :draw
+    :hop | :paint(_) => :color
+    :open(:patterns(_)) => :families
+    :switch_to(pattern) => :patterns(pattern.family())
+    :new_sheet | :quit => :finish
+    else => :menu
+  }
+}
+
+spec fn is_near_menu(page: Page) -> Bool {
+  page is :menu
+    or Page.menu.choices().has(:open(page))
+    or (Page.menu.choices().has(:open(:families)) and Page.families.choices().has(:open(page)))
+}
+
 test "each shortcut on a page picks its own choice" (page: Page) {
   for choice in page.choices() + Page.menu.choices() {
     if shortcut(choice) is some(key) { expect page.choice_for(key) == choice }

@@ -14,11 +14,18 @@ pub fn Presses.new() -> Presses { Presses {} }
 
 // Notes that the key arrived, and returns whether it's a new press.
 pub fn Presses.counts(edit self, now: Duration) -> Bool {
+  // A press always counts if the key has been left alone for a moment.
+  claim if is_long_ago(old @last_heard, now) and is_long_ago(old @last_counted, now) { result }
+
   is_echo = (@last_counted is some(counted) and now - counted < settling_time)
     or (@last_heard is some(heard) and now - heard < repeat_gap)
   @last_heard = now
   if not is_echo { @last_counted = now }
   not is_echo
+}
+
+spec fn is_long_ago(time: Duration?, now: Duration) -> Bool {
+  if time is some(then) { now - then >= 750ms } else { true }
 }
 
 fn counted(times_ms: [Int]) -> List<Int> {

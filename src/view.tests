@@ -233,3 +233,13 @@ test "on a full disk the picture stays, and can be saved later" {
   desk.type_keys("n")
   expect Fs.files.has("cards/card-001.txt") and desk.state.drawing.marks.is_empty()
 }
+
+test "no run of keys and waits breaks the screen" (steps: [u8; 30]) {
+  keys = ["\t", "\r", " ", " ", up, right] + "1234567890cdeflmnprsuz+-".char_list().map(c => "{c}")
+  var desk = Table.new()
+  for step in steps {
+    desk.type_keys(keys[step % keys.size])
+    desk.wait(1s * (step % 4))
+    expect desk.text().contains("Space")
+  }
+}
