@@ -30,11 +30,14 @@ fn main() {
   terminal = Exec.stream(child, :input) else panic("it has no terminal")
   var screen = tui.Pane.new(80, 24, 0)
   wait_for(terminal, edit screen, "Lift the pen")
-  terminal.add("l".bytes)
-  wait_for(terminal, edit screen, "Lower the pen")
-  terminal.add("\x03".bytes)
+
+  // The light moves by itself, and the single key draws the stroke that's lit.
+  wait_for(terminal, edit screen, "> ↗ Up and right")
+  terminal.add(" s".bytes)
+  wait_for(terminal, edit screen, "saved as card-001.txt")
+  terminal.add("fq".bytes)
 
   // Read to the end, since it can't end while the terminal's buffer is full.
   while tasks.limit_waits(10s, () => terminal.next()) is not none {}
-  if not exec.wait_for_end(child) is :exited(130) { panic("it didn't end cleanly") }
+  if not exec.wait_for_end(child) is :exited(0) { panic("it didn't end cleanly") }
 }
