@@ -15,7 +15,7 @@ pub const side = 2 * frame_radius + 1
 // drawn with block characters and a wash with the background, so the lines survive without color.
 pub type Pixel = line(u8) | wash(u8)
 
-const ink = Pixel.line(237)
+const ink = Pixel.line(60)
 const frame = Pixel.line(137)
 
 pub table shade(color: Color) -> u8 {
@@ -24,7 +24,7 @@ pub table shade(color: Color) -> u8 {
   :apricot => 215
   :gold    => 221
   :leaf    => 107
-  :teal    => 37
+  :teal    => 73
   :sky     => 117
   :violet  => 140
   :paper   => 230

@@ -26,7 +26,7 @@ test "a card shows every dot in its place and color" (pattern: Pattern, marks: [
   sheet = piece.picture()
   pixels = pixels_shown(card(sheet))
   for dot in grid.dots {
-    expected = if sheet.at(dot) is :wash(color) { shade(color) } else { 237 }
+    expected = if sheet.at(dot) is :wash(color) { shade(color) } else { 60 }
     expect pixels[dot.y + 22][dot.x + 22] == :numbered(expected)
   }
 }

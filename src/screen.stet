@@ -19,7 +19,7 @@ const lifted_pen = Pixel.line(27)
 const next_stroke = Pixel.line(203)
 const next_twins = Pixel.wash(250)
 const glow = Pixel.wash(231)
-const bare_glow = Pixel.wash(248)
+const bare_glow = Pixel.wash(251)
 
 const plain = Style {}
 const faint = Style { dim: true }
