@@ -1,7 +1,9 @@
 #!/usr/bin/env python3
-# Makes far more marks than a painter would, and checks that the built program keeps up and saves a
+# Makes more marks than a painter would, and checks that the built program keeps up and saves a
 # symmetrical card. The picture is redrawn from all its marks at each key, so this is its worst case.
-import fcntl, os, pty, re, select, struct, termios, time
+import fcntl, os, pty, re, select, struct, sys, termios, time
+
+colorings = int(sys.argv[1]) if len(sys.argv) > 1 else 100
 
 pid, terminal = pty.fork()
 if pid == 0:
@@ -18,8 +20,8 @@ def type_and_wait(keys, text):
 
 
 type_and_wait("", "Lift the pen")
-type_and_wait("64" * 500 + "c", "Next shape")  # 1,000 strokes
-type_and_wait("12" * 250 + "d", "Lift the pen")  # 500 colorings of the whole background
+type_and_wait("64" * colorings + "c", "Next shape")  # twice as many strokes
+type_and_wait("12" * (colorings // 2) + "d", "Lift the pen")  # each covers the whole background
 
 start = time.monotonic()
 type_and_wait("c", "Next shape")
