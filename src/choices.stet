@@ -101,6 +101,7 @@ pub proof fn every_choice_can_be_reached(start: Page, choice: Choice) {
   claim is_near_menu(page_with(choice))
 
   match choice {
+    // Each direction, color, pattern and family is looked for in its own page's list.
     :stroke(direction) => prove Page.draw.choices().has(:stroke(direction)) by { cases direction }
     :paint(color) => prove Page.color.choices().has(:paint(color)) by { cases color }
     :switch_to(pattern) => prove patterns_of(pattern.family()).has(:switch_to(pattern)) by {

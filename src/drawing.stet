@@ -59,12 +59,7 @@ pub fn Drawing.picture(self) -> Picture {
   claim every dot: Dot { (result.at(dot) is :ink) == is_inked(@pattern, @marks, dot) }
 
   var sheet = Picture.blank(@pattern)
-  for done, mark in @marks {
-    invariant sheet.pattern == @pattern
-    invariant every dot: Dot {
-      (sheet.at(dot) is :ink) == is_inked(@pattern, @marks[..done], dot)
-    }
-
+  for mark in @marks {
     match mark {
       :line(stroke) => sheet.draw(stroke)
       :travel(_) => {}

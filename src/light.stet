@@ -68,7 +68,6 @@ pub fn every_choice_comes_round(start: Light, wanted: Size) -> Bool {
   wait = wanted - start.position + if wanted < start.position { offered.size } else { 0 }
   var light = copy start
   for ticks in 0..wait {
-    invariant light.page == start.page and light.mode is :cycling
     invariant light.position == start.position + ticks
       or light.position == start.position + ticks - offered.size
 

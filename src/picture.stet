@@ -35,14 +35,7 @@ pub fn Picture.draw(edit self, stroke: [Dot]) {
     @at(dot) == if passes_twin(@pattern, stroke, dot) { :ink } else { (old self).at(dot) }
   }
 
-  for done, passed in stroke {
-    invariant @pattern == old @pattern
-    invariant every dot: Dot {
-      @at(dot) == if passes_twin(@pattern, stroke[..done], dot) { :ink } else { (old self).at(dot) }
-    }
-
-    @set(passed, :ink)
-  }
+  for passed in stroke { @set(passed, :ink) }
 }
 
 // Colors the shape that `spot` is in, and all its twins. A spot on a line isn't in any shape.

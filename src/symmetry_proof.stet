@@ -49,17 +49,13 @@ pub proof fn twins_share_a_home(pattern: Pattern, a: Dot, b: Dot) {
 proof fn mirror_makes_twins(pattern: Pattern, a: Dot, b: Dot) {
   spec mirrored = reflect(pattern.mirror, a)
   claim are_twins(pattern, a, b)
-      == (turns_onto(pattern, a.x, a.y, b) or turns_onto(pattern, mirrored.x, mirrored.y, b)) by {
-    cases pattern
-  }
+    == (turns_onto(pattern, a.x, a.y, b) or turns_onto(pattern, mirrored.x, mirrored.y, b))
 }
 
 proof fn mirror_suits_turns(pattern: Pattern, a: Dot, b: Dot) {
   spec mirrored = reflect(pattern.mirror, a)
   claim turns_onto(pattern, a.x, a.y, reflect(pattern.mirror, b))
-      == turns_onto(pattern, mirrored.x, mirrored.y, b) by {
-    cases pattern
-  }
+    == turns_onto(pattern, mirrored.x, mirrored.y, b)
 }
 
 proof fn mirror_undoes_itself(pattern: Pattern, a: Dot, b: Dot) {
@@ -99,10 +95,7 @@ proof fn half_turned_alike(slides: Slides, a: Dot, b: Dot) {
 }
 
 proof fn slid_alike(slides: Slides, a: Dot, b: Dot) {
-  claim (first_slid(slides, a) == first_slid(slides, b))
-      == is_slide(slides, b.x - a.x, b.y - a.y) by {
-    cases slides
-  }
+  claim (first_slid(slides, a) == first_slid(slides, b)) == is_slide(slides, b.x - a.x, b.y - a.y)
 }
 
 proof fn slides_suit_turns(slides: Slides, across: Int, down: Int) {
