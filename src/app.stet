@@ -67,6 +67,7 @@ pub fn App.tick(edit self, now: Duration) {
 // Returns the choice that the single key picks. The light waits for as long as the key is held.
 pub fn App.press(edit self, now: Duration) -> Choice? {
   claim result is none or result == old @light.lit()
+  claim if (old @presses).is_settled(now) { result == old @light.lit() and @light.mode is :cycling }
 
   @waiting_since = now
   @was_just_pressed = true

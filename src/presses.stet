@@ -15,13 +15,17 @@ pub fn Presses.new() -> Presses { Presses {} }
 // Notes that the key arrived, and returns whether it's a new press.
 pub fn Presses.counts(edit self, now: Duration) -> Bool {
   // A press always counts if the key has been left alone for a moment.
-  claim if is_long_ago(old @last_heard, now) and is_long_ago(old @last_counted, now) { result }
+  claim if (old self).is_settled(now) { result }
 
   is_echo = (@last_counted is some(counted) and now - counted < settling_time)
     or (@last_heard is some(heard) and now - heard < repeat_gap)
   @last_heard = now
   if not is_echo { @last_counted = now }
   not is_echo
+}
+
+pub spec fn Presses.is_settled(self, now: Duration) -> Bool {
+  is_long_ago(@last_heard, now) and is_long_ago(@last_counted, now)
 }
 
 spec fn is_long_ago(time: Duration?, now: Duration) -> Bool {
