@@ -13,3 +13,19 @@
 5. Nothing has a deadline. Waiting changes nothing, and a choice that I missed comes round again.
 6. A slip costs me nothing: a held key counts once, and a stroke or a color can be undone.
 7. My picture isn't lost when I finish, and no card is ever written over.
+
+## Other rules
+- The sheet is 41 dots square, and borders and wallpapers repeat every 16 dots.
+- A piece starts as a Flower rosette, with the pen down at the center.
+- A stroke is 2, 4 or 8 dots long, and stops early at the edge of the paper.
+- A line through a colored shape leaves both parts colored.
+- A color belongs to a spot in its shape. In another pattern it fills whatever shape is around that spot, and is hidden if a line covers the spot.
+- The background is a shape too. Hops go from the center outward, and coloring starts at the first shape with no color.
+- Undo takes back a stroke, a move of the lifted pen or a color, but not a change of pattern. A new mark ends the chance to redo.
+- The light stays 2 s on each choice at first, and 1 s longer after a press. It can be made as slow as you like, but no faster than 1 s.
+- The single key is ignored within 0.75 s of the last press that counted, or 0.25 s of its last repeat. A keyboard that waits longer than 0.75 s to start repeating makes a held key count twice.
+- A shortcut or a rest puts the light out. The next press only brings it back.
+- A card takes the lowest free number in its folder. A blank picture makes no card, and nor does the one that was last saved.
+- If a card can't be saved, starting afresh is refused. At the end, the card is printed instead and the exit code is 1. Ctrl-C exits with 130.
+- A kill or a power cut loses whatever wasn't yet saved as a card.
+- While the window is too small, the light waits and only Ctrl-C, Ctrl-Z and Ctrl-L work.
