@@ -44,6 +44,16 @@ fn Table.wait(edit self, time: Duration) {
   }
 }
 
+// Sends the key as a keyboard does when it's held for a second and a half.
+fn Table.hold(edit self, key: Str) {
+  @type_keys(key)
+  @wait(500ms)
+  for _ in 0..30 {
+    @type_keys(key)
+    @wait(30ms)
+  }
+}
+
 // Waits until the screen shows the light on this title, and then presses the single key.
 fn Table.pick(edit self, title: Str) {
   for _ in 0..30 {
@@ -118,6 +128,72 @@ test "a held key makes one stroke, and the light waits for it" {
   }
 
   expect desk.state.drawing.marks.size == 1 and desk.text().contains("> ↑ Up ")
+}
+
+test "a held steering key makes one stroke" {
+  var desk = Table.new()
+  desk.hold(each(right, "6"))
+  expect desk.state.drawing.marks.size == 1 and desk.state.drawing.pen() == Dot { x: 4, y: 0 }
+}
+
+test "a held undo takes back one stroke" {
+  var desk = after_typing("639")
+  desk.hold("u")
+  expect desk.state.drawing.picture() == after_typing("63").state.drawing.picture()
+  desk.type_keys("r")
+  expect desk.state.drawing == after_typing("639").state.drawing
+}
+
+test "a held l lifts the pen once, even if Shift is brushed" {
+  var desk = Table.new()
+  desk.hold("l")
+  expect not desk.state.is_pen_down
+  desk.type_keys("L")
+  expect not desk.state.is_pen_down
+}
+
+test "a key counts again 0.75 s after its last press that counted" {
+  (pause, strokes) = each((100ms, 1), (749ms, 1), (750ms, 2), (1s, 2))
+  var desk = after_typing("6")
+  desk.wait(pause)
+  desk.type_keys("6")
+  expect desk.state.drawing.marks.size == strokes and desk.state.drawing.pen().x == 4 * strokes
+}
+
+test "a key counts again 0.25 s after its last repeat" {
+  (pause, strokes) = each((249ms, 1), (250ms, 2))
+  var desk = after_typing("6")
+  desk.wait(700ms)
+  desk.type_keys("6")
+  desk.wait(pause)
+  desk.type_keys("6")
+  expect desk.state.drawing.marks.size == strokes
+}
+
+test "a key counts at once after any other key, even one that does nothing" {
+  expect after_typing("636").state.drawing.marks.size == 3
+  expect after_typing("6{right}6").state.drawing.marks.size == 3
+  between = each("x", "\t", " ", "\r", "\x1bx", "\x0c")
+  expect after_typing("6{between}6").state.drawing.marks.size == 2
+}
+
+test "a held Enter picks once from a light that was moved by hand, and leaves it still" {
+  var desk = after_typing("\t\t")
+  desk.hold("\r")
+  desk.wait(1m)
+  expect desk.state.drawing.marks.size == 1 and desk.state.drawing.pen() == Dot { x: 4, y: 0 }
+  expect desk.text().contains("> → Right")
+}
+
+test "a held key picks nothing on the page that it opened" {
+  var desk = after_typing("p\t")
+  desk.hold("\r")
+  expect desk.state.light.page == :patterns(:rosette) and desk.state.drawing.pattern is :flower
+}
+
+test "the single key's timing is the same whatever comes between its presses" {
+  var desk = after_typing(" 6 ")
+  expect desk.state.drawing.marks.size == 2 and desk.state.light.mode is :off
 }
 
 test "a long wait changes nothing, and the choices still come round" {
