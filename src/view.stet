@@ -84,3 +84,20 @@ table steering(key: Key) -> Direction? {
   :home      => :up_left
   else       => none
 }
+
+// Once any key has picked a choice, its repeats pick nothing, for as long as it's held. A keyboard
+// starts to repeat within 0.75 s, and then leaves less than 0.25 s between repeats.
+pub fn a_held_key_picks_once(start: App, key: Key, times: [Duration]) -> Bool {
+  require times.size >= 2, times[1] - times[0] < 750ms
+  require every i in 2..times.size { times[i] - times[i - 1] < 250ms }
+  claim result
+
+  var state = copy start
+  choice = read_key(edit state, key, times[0]) else return true
+  state.choose(choice)
+  for i in 1..times.size {
+    if read_key(edit state, key, times[i]) is not none { return false }
+  }
+
+  true
+}

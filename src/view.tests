@@ -310,12 +310,40 @@ test "on a full disk the picture stays, and can be saved later" {
   expect Fs.files.has("cards/card-001.txt") and desk.state.drawing.marks.is_empty()
 }
 
+const sample_keys: List<Text> =
+  ["\t", "\r", " ", " ", up, right] + "1234567890cdeflmnprsuz+-".char_list().map(c => "{c}")
+
 test "no run of keys and waits breaks the screen" (steps: [u8; 30]) {
-  keys = ["\t", "\r", " ", " ", up, right] + "1234567890cdeflmnprsuz+-".char_list().map(c => "{c}")
   var desk = Table.new()
   for step in steps {
-    desk.type_keys(keys[step % keys.size])
+    desk.type_keys(sample_keys[step % sample_keys.size])
     desk.wait(1s * (step % 4))
     expect desk.text().contains("Space")
+  }
+}
+
+// How long a keyboard waits before it repeats a key, and then between repeats.
+type DelayMs = Int where 0 <= it < 750
+type GapMs = Int where 0 <= it < 250
+
+test "any key that's held does just what its first press did" (
+  steps: [u8; 8],
+  delay: DelayMs,
+  gap: GapMs,
+) {
+  var desk = after_typing("639")
+  for step in steps {
+    key = sample_keys[step % sample_keys.size]
+    desk.wait(1s)
+    desk.type_keys(key)
+    if key == "\t" or (key == up and desk.state.light.page is not :draw) { continue }
+
+    (drawing, light, text) = (copy desk.state.drawing, desk.state.light, desk.text())
+    for pause in [delay, gap, gap, gap] {
+      desk.wait(Duration.from_ms(pause))
+      desk.type_keys(key)
+    }
+
+    expect desk.state.drawing == drawing and desk.state.light == light and desk.text() == text
   }
 }
