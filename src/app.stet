@@ -4,7 +4,7 @@ import ./drawing { Drawing }
 import ./grid { Direction, Dot, Stroke }
 import ./light { Light }
 import ./picture { Color, Picture }
-import ./presses { Presses }
+import ./presses { LastPick, Presses }
 
 // Every length is even, so that slanting lines always cross on a dot.
 pub table Length | steps: Size {
@@ -36,7 +36,8 @@ pub type App {
   pub readonly is_glowing: Bool = true,
 
   pub readonly pace: Pace,
-  presses: Presses = Presses.new(),
+  pub readonly presses: Presses = Presses.new(),
+  pub last_pick: LastPick = LastPick.new(),
 
   // When the light last moved or the single key was last heard, and which of those it was.
   pub readonly waiting_since: Duration = 0s,

@@ -1,5 +1,6 @@
-// Tells a press of the single key from a tremor or a key that's held down. A terminal doesn't
-// report releases, so the timing is all that there is to go by.
+// Tells a press from a tremor or a key that's held down. A terminal doesn't report releases, so the
+// timing is all that there is to go by.
+import extra/tui { Key }
 
 // This is longer than the usual wait before a held key starts to repeat.
 const settling_time = 750ms
@@ -17,11 +18,15 @@ pub fn Presses.counts(edit self, now: Duration) -> Bool {
   // A press always counts if the key has been left alone for a moment.
   claim if (old self).is_settled(now) { result }
 
-  is_echo = (@last_counted is some(counted) and now - counted < settling_time)
-    or (@last_heard is some(heard) and now - heard < repeat_gap)
+  is_echo = @is_echo(now)
   @last_heard = now
   if not is_echo { @last_counted = now }
   not is_echo
+}
+
+pub fn Presses.is_echo(self, now: Duration) -> Bool {
+  (@last_counted is some(counted) and now - counted < settling_time)
+    or (@last_heard is some(heard) and now - heard < repeat_gap)
 }
 
 pub spec fn Presses.is_settled(self, now: Duration) -> Bool {
@@ -30,6 +35,26 @@ pub spec fn Presses.is_settled(self, now: Duration) -> Bool {
 
 spec fn is_long_ago(time: Duration?, now: Duration) -> Bool {
   if time is some(then) { now - then >= 750ms } else { true }
+}
+
+// The key that last picked a choice, until another key comes. The single key isn't kept here, since
+// its timing is the same whatever comes between its presses.
+pub type LastPick { pub readonly key: Key? = none, pub readonly presses: Presses = Presses {} }
+
+pub fn LastPick.new() -> LastPick { LastPick {} }
+
+pub fn LastPick.of(key: Key, now: Duration) -> LastPick {
+  LastPick { key, presses: Presses { last_counted: now, last_heard: now } }
+}
+
+// Notes that a key arrived, and returns whether it's only a repeat of the one that picked.
+pub fn LastPick.is_repeated_by(edit self, key: Key, now: Duration) -> Bool {
+  // A different key counts at once, and so does one that has been left alone for a moment.
+  claim if old @key != key or (old @presses).is_settled(now) { not result }
+
+  if @key == key and not @presses.counts(now) { return true }
+  @key = none
+  false
 }
 
 fn counted(times_ms: [Int]) -> List<Int> {

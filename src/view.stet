@@ -5,6 +5,7 @@ import ./app { App }
 import ./cards
 import ./choices { Choice, Page }
 import ./grid { Direction }
+import ./presses { LastPick }
 import ./screen
 
 // This runs again after every key or timer, so it changes the state only inside a handler.
@@ -30,7 +31,14 @@ fn run_light(edit state: App) {
 fn handle_keys(edit state: App, folder: Path) {
   now = ui.elapsed()
   ui.intercept_keys(event => {
-    :key(key, :plain | :shift) = event else return false
+    :key(key, mods) = event else return false
+
+    // With Ctrl or Alt it isn't ours, but it's still another key.
+    if mods is not :plain | :shift {
+      state.last_pick = LastPick.new()
+      return false
+    }
+
     if read_key(edit state, key, now) is some(choice) { carry_out(edit state, choice, folder) }
     true
   })
@@ -52,8 +60,16 @@ fn carry_out(edit state: App, choice: Choice, folder: Path) {
 
 // Returns the choice that a key picks, if any. Every one comes from a page, so the single key can
 // pick it too.
-fn read_key(edit state: App, key: Key, now: Duration) -> Choice? {
-  if key is :enter and state.light.mode is :still { return state.light.lit() }
+fn read_key(edit state: App, typed: Key, now: Duration) -> Choice? {
+  key = lower_case(typed)
+
+  // This comes first, since the first press may have changed what the key means.
+  if state.last_pick.is_repeated_by(key, now) { return none }
+  if key is :enter and state.light.mode is :still {
+    state.last_pick = LastPick.of(key, now)
+    return state.light.lit()
+  }
+
   if key is :char(' ') | :enter { return state.press(now) }
   if key is :tab or (key is :up | :down and state.light.page is not :draw) {
     state.light.step(is_forward: key is not :up)
@@ -61,14 +77,20 @@ fn read_key(edit state: App, key: Key, now: Duration) -> Choice? {
   }
 
   choice = try shortcut_choice(state.light.page, key)
+  state.last_pick = LastPick.of(key, now)
 
   // Someone who uses shortcuts has no need of a moving light.
   state.light.switch_off()
   choice
 }
 
+// A letter is the same key with Shift or Caps Lock.
+fn lower_case(key: Key) -> Key {
+  if key is :char(char) { :char(char.lower_ascii()) } else { key }
+}
+
 fn shortcut_choice(page: Page, key: Key) -> Choice? {
-  if key is :char(char) { return page.choice_for(char.lower_ascii()) }
+  if key is :char(char) { return page.choice_for(char) }
   if page is :draw { :stroke(try steering(key)) } else { none }
 }
 
@@ -96,8 +118,17 @@ pub fn a_held_key_picks_once(start: App, key: Key, times: [Duration]) -> Bool {
   choice = read_key(edit state, key, times[0]) else return true
   state.choose(choice)
   for i in 1..times.size {
+    invariant if i < times.size { is_held(state, key, times[i]) }
+
     if read_key(edit state, key, times[i]) is not none { return false }
   }
 
   true
+}
+
+// Whether the key, arriving now, would be taken for a repeat.
+spec fn is_held(state: App, key: Key, now: Duration) -> Bool {
+  if state.last_pick.key == lower_case(key) { return state.last_pick.presses.is_echo(now) }
+  (key is :char(' ') or (key is :enter and state.light.mode is not :still))
+    and state.presses.is_echo(now)
 }

@@ -69,19 +69,24 @@ fn Table.pick(edit self, title: Str) {
   panic("the light never came to {title}")
 }
 
+// Types with no pause, except that a comma stands for a pause of one second.
 fn after_typing(keys: Str) -> Table {
   var desk = Table.new()
-  desk.type_keys(keys)
+  for at, run in keys.split(',').list() {
+    if at > 0 { desk.wait(1s) }
+    desk.type_keys(run)
+  }
+
   desk
 }
 
 test "arrows and the number pad steer the pen" {
-  expect after_typing("{up}{right}{right}").state.drawing.pen() == Dot { x: 8, y: -4 }
-  expect after_typing("33\x1b[H").state.drawing.pen() == Dot { x: 4, y: 4 }
+  expect after_typing("{up}{right},{right}").state.drawing.pen() == Dot { x: 8, y: -4 }
+  expect after_typing("3,3\x1b[H").state.drawing.pen() == Dot { x: 4, y: 4 }
 }
 
 test "a stroke shows on both sides of the center" {
-  var desk = after_typing("66")
+  var desk = after_typing("6,6")
   expect desk.text().contains(" ▀▀▀▀▀▀▀▀█▀▀▀▀▀▀▀")
 }
 
@@ -206,7 +211,7 @@ test "a long wait changes nothing, and the choices still come round" {
 }
 
 test "Tab and Enter work with no timer at all" {
-  var desk = after_typing("\t\t\r\r")
+  var desk = after_typing("\t\t\r,\r")
   expect desk.state.drawing.pen() == Dot { x: 8, y: 0 } and desk.session.next_timeout() is none
 }
 
@@ -218,14 +223,14 @@ test "a shortcut puts the light out, and the single key brings it back without d
 }
 
 test "one press hops, and another colors all the twins" {
-  var desk = after_typing("662277cn3")
+  var desk = after_typing("6,62,27,7cn3")
   expect desk.state.drawing.picture().at(Dot { x: -20, y: 20 }) == :wash(:apricot)
   desk.type_keys("n8")
   expect desk.state.drawing.picture().at(Dot { x: -2, y: 6 }) == :wash(:violet)
 }
 
 test "the single key colors shapes, and a color that's only lit isn't kept" {
-  var desk = after_typing("662277 ")
+  var desk = after_typing("6,62,27,7 ")
   for title in ["Color the shapes", "Next shape", "Teal", "Next shape", "Draw"] { desk.pick(title) }
   expect desk.state.drawing.picture().at(Dot { x: 20, y: 20 }) == :wash(:teal)
   expect desk.state.drawing.picture().at(Dot { x: 6, y: 2 }) == :wash(:paper)
@@ -238,7 +243,7 @@ test "off the drawing page, the arrows move the light and not the pen" {
 }
 
 test "a pattern that's lit is shown, but only kept if it's picked" {
-  var desk = after_typing("662277 ")
+  var desk = after_typing("6,62,27,7 ")
   for title in ["Menu", "Change the pattern"] { desk.pick(title) }
   flower = desk.picture_text()
   desk.pick("Wallpapers")
@@ -250,7 +255,7 @@ test "a pattern that's lit is shown, but only kept if it's picked" {
 
 test "the single key switches to any pattern and back, and the screen is as it was" {
   pattern = each(symmetry.Pattern.all)
-  var desk = after_typing("662277c3n7m ")
+  var desk = after_typing("6,62,27,7c3n7m ")
   before = desk.frame()
   family = ["Rosettes", "Borders", "Wallpapers"][Int(pattern.family())]
   for title in ["Change the pattern", family, pattern.title, "Menu"] { desk.pick(title) }
@@ -261,7 +266,7 @@ test "the single key switches to any pattern and back, and the screen is as it w
 }
 
 test "redo brings back what was undone by mistake" {
-  expect after_typing("66uurr").state.drawing == after_typing("66").state.drawing
+  expect after_typing("6,6u,ur,r").state.drawing == after_typing("6,6").state.drawing
 }
 
 test "nothing moves during a rest, and the press that ends it picks nothing" {
@@ -281,10 +286,16 @@ test "the single key slows the light" {
 }
 
 test "the single key saves a card, and an unchanged picture isn't saved twice" {
-  var desk = after_typing("662277c3 ")
+  var desk = after_typing("6,62,27,7c3 ")
   for title in ["Menu", "Save a card", "Save a card"] { desk.pick(title) }
   expect desk.text().contains("saved as card-001.txt") and Fs.files.size == 1
   expect Fs.files["cards/card-001.txt"] == art.card(desk.state.drawing.picture())
+}
+
+test "the README's first piece comes out at any speed" {
+  var desk = after_typing("6e39e3e2e1c4n1n7fq".char_list().map(key => "{key}").join(each("", ",")))
+  expect desk.state.drawing.picture() == after_typing("63,39,9321,1c4n1n7").state.drawing.picture()
+  expect desk.session.has_quit()
 }
 
 test "a blank sheet makes no card" {
@@ -293,7 +304,7 @@ test "a blank sheet makes no card" {
 }
 
 test "starting afresh saves the picture, and keeps the pattern" {
-  var desk = after_typing("66 ")
+  var desk = after_typing("6,6 ")
   for title in ["Menu", "Change the pattern", "Borders", "Vine"] { desk.pick(title) }
   card = art.card(desk.state.drawing.picture())
   for title in ["Menu", "Finish", "Save and start afresh"] { desk.pick(title) }
@@ -303,9 +314,10 @@ test "starting afresh saves the picture, and keeps the pattern" {
 
 test "on a full disk the picture stays, and can be saved later" {
   Fs.free_bytes = 0
-  var desk = after_typing("66fn")
+  var desk = after_typing("6,6fn")
   expect desk.text().contains("isn't saved") and desk.state.drawing.marks.size == 2
   Fs.free_bytes = 1 << 20
+  desk.wait(1s)
   desk.type_keys("n")
   expect Fs.files.has("cards/card-001.txt") and desk.state.drawing.marks.is_empty()
 }
