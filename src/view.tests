@@ -7,6 +7,7 @@ import ./symmetry
 with Fs, Disk, FileInfo, FileControl = FakeDisk.new()
 
 const up = "\x1b[A"
+const down = "\x1b[B"
 const right = "\x1b[C"
 
 type Table { state: App, session: ui.Session }
@@ -55,11 +56,11 @@ fn Table.hold(edit self, key: Str) {
 }
 
 // Waits until the screen shows the light on this title, and then presses the single key.
-fn Table.pick(edit self, title: Str) {
+fn Table.pick(edit self, title: Str, switch: Str = " ") {
   for _ in 0..30 {
     if @text().replace("\n", " ").contains("> {title} ") {
       @wait(800ms)
-      @type_keys(" ")
+      @type_keys(switch)
       return
     }
 
@@ -213,6 +214,49 @@ test "a long wait changes nothing, and the choices still come round" {
 test "Tab and Enter work with no timer at all" {
   var desk = after_typing("\t\t\r,\r")
   expect desk.state.drawing.pen() == Dot { x: 8, y: 0 } and desk.session.next_timeout() is none
+}
+
+test "Tab and Enter in turn never set the light moving" {
+  var desk = after_typing("\t\t\r\t\r")
+  desk.wait(1m)
+  expect desk.state.drawing == after_typing("63").state.drawing
+  expect desk.text().contains("> ↘ Down and right")
+}
+
+test "after a helper chose the pattern by hand, an Enter switch finishes the piece" {
+  var desk = after_typing("p,{down},\r,{down},\r,")
+  expect desk.state.drawing.pattern is :pinwheel and desk.text().contains("> ↑ Up ")
+  expect desk.session.next_timeout() is none
+  desk.type_keys("\r")
+  expect desk.state.drawing.marks.size == 1 and desk.state.drawing.pen() == Dot { x: 0, y: -4 }
+  desk.wait(2999ms)
+  expect not desk.text().contains("> ↗ Up and right")
+  desk.wait(1ms)
+  expect desk.text().contains("> ↗ Up and right")
+  for title in ["Color the shapes", "Teal", "Menu", "Save a card", "Finish", "Save and quit"] {
+    desk.pick(title, "\r")
+  }
+
+  expect desk.state.drawing.picture().at(Dot { x: 20, y: 20 }) == :wash(:teal)
+  expect Fs.files["cards/card-001.txt"] == art.card(desk.state.drawing.picture())
+  expect desk.session.has_quit()
+}
+
+test "a rest that was picked by hand lasts while Enter is held, and Enter then ends it" {
+  var desk = after_typing("m" + "\t".repeat(6))
+  desk.hold("\r")
+  expect desk.text().contains("Resting") and desk.state.light.mode is :off
+  desk.wait(1s)
+  desk.type_keys("\r")
+  expect desk.text().contains("> Draw") and desk.state.light.mode is :cycling
+}
+
+test "the help says what Enter will do" {
+  var desk = after_typing("\t")
+  expect desk.text().contains("Tab moves, and Enter picks.")
+  desk.type_keys("\r")
+  expect desk.text().contains("Space or Enter picks and") and desk.text().contains("cycles on.")
+  expect not desk.text().contains("Tab moves, and Enter picks.")
 }
 
 test "a shortcut puts the light out, and the single key brings it back without drawing" {
