@@ -132,3 +132,18 @@ spec fn is_held(state: App, key: Key, now: Duration) -> Bool {
   (key is :char(' ') or (key is :enter and state.light.mode is not :still))
     and state.presses.is_echo(now)
 }
+
+// Whatever a helper did before, each unhurried press of a switch picks what's lit, and every press
+// after the first leaves the light cycling. From there, every choice comes round.
+pub fn a_switch_is_never_stranded(start: App, switch: Key, now: Duration, later: Duration) -> Bool {
+  require switch is :char(' ') | :enter, later - now >= 750ms
+  proved require start.presses.is_settled(now), start.last_pick.presses.is_settled(now)
+  claim result
+
+  var state = copy start
+  first = read_key(edit state, switch, now)
+  if first is some(choice) { state.choose(choice) }
+  lit = state.light.lit()
+  second = read_key(edit state, switch, later)
+  first == start.light.lit() and second == lit and state.light.mode is :cycling
+}

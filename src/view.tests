@@ -403,3 +403,56 @@ test "any key that's held does just what its first press did" (
     expect desk.state.drawing == drawing and desk.state.light == light and desk.text() == text
   }
 }
+
+// Picks the choice with the switch alone, by way of the pages that lead to it.
+fn Table.reach(edit self, goal: Choice, switch: Str) {
+  if not @state.light.page.choices().has(goal) {
+    pages = [Page.menu, :draw, :color, :families, :finish]
+      + symmetry.Family.all.map(family => Page.patterns(family))
+    page = pages.first_where(page => page.choices().has(goal)) else panic("no page has it")
+    @reach(:open(page), switch)
+  }
+
+  for _ in 0..30 {
+    @wait(800ms)
+    if @state.light.lit() == goal { return @type_keys(switch) }
+    @wait(@session.next_timeout() else panic("the light has stopped"))
+  }
+
+  panic("the light never came to it")
+}
+
+// The keys that move the light and pick have cases of their own, so that they come often.
+type HelperKey = tab | enter | up | down | other(u8)
+
+table bytes_of(key: HelperKey) -> Text {
+  :tab         => "\t"
+  :enter       => "\r"
+  :up          => up
+  :down        => down
+  :other(step) => sample_keys[step % sample_keys.size]
+}
+
+test "whatever keys a helper pressed, either switch reaches any choice" (
+  pressed: [HelperKey; 6],
+  goal: Choice,
+) {
+  switch = each(" ", "\r")
+  var desk = Table.new()
+  for key in pressed { desk.type_keys(bytes_of(key)) }
+
+  // A press that picks a rest stops the light again, so it can take three.
+  for _ in 0..3 {
+    if desk.session.next_timeout() is not none { break }
+    desk.wait(1s)
+    desk.type_keys(switch)
+  }
+
+  // The piece is over if the helper left the light on Save and quit.
+  if desk.session.has_quit() { return }
+  desk.reach(goal, switch)
+  if goal is :open(page) { expect desk.state.light.page == page }
+  if goal is :switch_to(pattern) { expect desk.state.drawing.pattern == pattern }
+  expect desk.session.has_quit() == (goal is :quit)
+  expect (desk.session.next_timeout() is none) == (goal is :rest)
+}
