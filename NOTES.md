@@ -9,7 +9,7 @@
 1. My stroke appears in all its symmetrical places and nowhere else, with no mismatch at the seams.
 2. If I switch to another pattern and back, my picture is exactly as it was.
 3. Coloring a shape colors all of it and all its twins, and never crosses or covers a line.
-4. I can do everything with the single key.
+4. I can do everything with the single key. Whatever keys a helper pressed before me, I can reach every choice with my one switch, whether it sends Space or Enter.
 5. Nothing has a deadline. Waiting changes nothing, and a choice that I missed comes round again.
 6. A slip costs me nothing: however long I hold a key down, it picks one choice at most, and a stroke or a color can be undone.
 7. My picture isn't lost when I finish, and no card is ever written over.
@@ -26,6 +26,7 @@
 - The single key is ignored within 0.75 s of the last press that counted, or 0.25 s of its last repeat, whatever came between. Space and Enter share that timing, and the light waits while either is held.
 - Every other key that picks a choice is ignored within the same times, unless another key came between, even if its first press opened another page. Being ignored changes nothing. Keys that only move the light count every time.
 - A letter is the same key with Shift or Caps Lock. An arrow and its digit are different keys, and a key that does nothing still counts as one that came between.
+- A Tab, Up or Down that only brings the light back counts as moving it by hand.
 - A shortcut or a rest puts the light out. The next press only brings it back.
 - A card takes the lowest free number in its folder. A blank picture makes no card, and nor does the one that was last saved.
 - If a card can't be saved, starting afresh is refused. At the end, the card is printed instead and the exit code is 1. Ctrl-C exits with 130.

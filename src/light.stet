@@ -3,7 +3,8 @@ import ./choices { Choice, Page }
 
 pub type Mode =
   | cycling
-  | still  // someone is moving it by hand
+  | moved  // by hand, since the last pick
+  | still  // after a pick by hand
   | off
 
 pub type Light {
@@ -43,7 +44,15 @@ pub fn Light.step(edit self, is_forward: Bool) {
     @position = (@position + if is_forward { 1 } else { count - 1 }) % count
   }
 
+  @mode = :moved
+}
+
+// Picks what the light was moved to, and starts no timer.
+pub fn Light.pick_by_hand(edit self) -> Choice? {
+  require @mode is :moved
+
   @mode = :still
+  @lit()
 }
 
 pub fn Light.switch_off(edit self) {

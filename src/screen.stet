@@ -132,7 +132,8 @@ fn draw_panel(edit frame: Frame, left: Int, top: Int, state: App) {
 
 table help(mode: light.Mode) -> (Str, Str) {
   :cycling => ("Space picks what's lit.", "No hurry: it comes again.")
-  :still   => ("Tab moves, and Enter picks.", "Space picks and cycles on.")
+  :moved   => ("Tab moves, and Enter picks.", "Space picks and cycles on.")
+  :still   => ("Space or Enter picks and", "cycles on. Tab moves by hand.")
   :off     => ("Space starts the light.", "Tab moves it by hand.")
 }
 

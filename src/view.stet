@@ -65,9 +65,9 @@ fn read_key(edit state: App, typed: Key, now: Duration) -> Choice? {
 
   // This comes first, since the first press may have changed what the key means.
   if state.last_pick.is_repeated_by(key, now) { return none }
-  if key is :enter and state.light.mode is :still {
+  if key is :enter and state.light.mode is :moved {
     state.last_pick = LastPick.of(key, now)
-    return state.light.lit()
+    return state.light.pick_by_hand()
   }
 
   if key is :char(' ') | :enter { return state.press(now) }
@@ -129,7 +129,7 @@ pub fn a_held_key_picks_once(start: App, key: Key, times: [Duration]) -> Bool {
 // Whether the key, arriving now, would be taken for a repeat.
 spec fn is_held(state: App, key: Key, now: Duration) -> Bool {
   if state.last_pick.key == lower_case(key) { return state.last_pick.presses.is_echo(now) }
-  (key is :char(' ') or (key is :enter and state.light.mode is not :still))
+  (key is :char(' ') or (key is :enter and state.light.mode is not :moved))
     and state.presses.is_echo(now)
 }
 

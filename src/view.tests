@@ -211,9 +211,11 @@ test "a long wait changes nothing, and the choices still come round" {
   expect desk.state.drawing.marks.is_empty()
 }
 
-test "Tab and Enter work with no timer at all" {
-  var desk = after_typing("\t\t\r,\r")
-  expect desk.state.drawing.pen() == Dot { x: 8, y: 0 } and desk.session.next_timeout() is none
+test "Enter picks with no timer after Tab, and is the single key after that" {
+  var desk = after_typing("\t\t\r,")
+  expect desk.state.drawing.pen() == Dot { x: 4, y: 0 } and desk.session.next_timeout() is none
+  desk.type_keys("\r")
+  expect desk.state.drawing.pen() == Dot { x: 8, y: 0 } and desk.session.next_timeout() == 3s
 }
 
 test "Tab and Enter in turn never set the light moving" {
@@ -255,7 +257,8 @@ test "the help says what Enter will do" {
   var desk = after_typing("\t")
   expect desk.text().contains("Tab moves, and Enter picks.")
   desk.type_keys("\r")
-  expect desk.text().contains("Space or Enter picks and") and desk.text().contains("cycles on.")
+  expect desk.text().contains("Space or Enter picks and")
+  expect desk.text().contains("cycles on. Tab moves by hand.")
   expect not desk.text().contains("Tab moves, and Enter picks.")
 }
 
