@@ -61,6 +61,18 @@ test "the picture is saved after a signal, and an older card is left alone" {
   expect Fs.files["cards/card-002.txt"] == card_after([:right])
 }
 
+test "a key that's held through a slow save picks once" {
+  switch = each(" ", "\r")
+  Stdin.after(1s, "3f\t\t")  // The light is on Save and start afresh.
+  Stdin.after(2s, switch)
+  for repeat in 0..100 { Stdin.after(2500ms + 30ms * repeat, switch) }
+  Stdin.after(10s, "\x03")
+  expect simulate(replay: "slow(Disk.write_at, 1, 2s)", () => main()) == 130
+
+  // A stroke on the new sheet would have made a second card.
+  expect Fs.files.keys() == ["cards/card-001.txt"]
+}
+
 test "a card that can't be saved is printed" {
   run_as_written()
   Fs.free_bytes = 0

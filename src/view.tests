@@ -197,6 +197,29 @@ test "a held key picks nothing on the page that it opened" {
   expect desk.state.light.page == :patterns(:rosette) and desk.state.drawing.pattern is :flower
 }
 
+test "a key that's held while the window is too small is still one press afterwards" {
+  (before, key) = each(("", "6"), ("", " "), ("", "\r"), ("\t", "\r"))
+  var desk = after_typing(before + key)
+  for columns in [40, 80] {
+    desk.session.resize((columns, 24))
+    for _ in 0..10 {
+      desk.wait(100ms)
+      desk.type_keys(key)
+    }
+  }
+
+  expect desk.state.drawing.marks.size == 1
+}
+
+test "a key that was first pressed in too small a window counts at once in a larger one" {
+  key = each("6", " ")
+  var desk = Table.new((40, 24))
+  desk.type_keys(key)
+  desk.session.resize((80, 24))
+  desk.type_keys(key)
+  expect desk.state.drawing.marks.size == 1
+}
+
 test "the single key's timing is the same whatever comes between its presses" {
   var desk = after_typing(" 6 ")
   expect desk.state.drawing.marks.size == 2 and desk.state.light.mode is :off
