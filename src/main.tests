@@ -61,13 +61,15 @@ test "the picture is saved after a signal, and an older card is left alone" {
   expect Fs.files["cards/card-002.txt"] == card_after([:right])
 }
 
-test "a key that's held through a slow save picks once" {
+type StallMs = Int where 1 <= it <= 10_000
+
+test "a key that's held through a slow save picks once" (stall: StallMs) {
   switch = each(" ", "\r")
   Stdin.after(1s, "3f\t\t")  // The light is on Save and start afresh.
   Stdin.after(2s, switch)
-  for repeat in 0..100 { Stdin.after(2500ms + 30ms * repeat, switch) }
-  Stdin.after(10s, "\x03")
-  expect simulate(replay: "slow(Disk.write_at, 1, 2s)", () => main()) == 130
+  for repeat in 0..stall / 200 + 3 { Stdin.after(2500ms + 200ms * repeat, switch) }
+  Stdin.after(20s, "\x03")
+  expect simulate(replay: "slow(Disk.write_at, 1, {stall}ms)", () => main()) == 130
 
   // A stroke on the new sheet would have made a second card.
   expect Fs.files.keys() == ["cards/card-001.txt"]

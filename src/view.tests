@@ -412,6 +412,7 @@ test "any key that's held does just what its first press did" (
   steps: [u8; 8],
   delay: DelayMs,
   gap: GapMs,
+  is_too_small: [Bool; 4],
 ) {
   var desk = after_typing("639")
   for step in steps {
@@ -421,11 +422,14 @@ test "any key that's held does just what its first press did" (
     if key == "\t" or (key == up and desk.state.light.page is not :draw) { continue }
 
     (drawing, light, text) = (copy desk.state.drawing, desk.state.light, desk.text())
-    for pause in [delay, gap, gap, gap] {
+    for repeat, pause in [delay, gap, gap, gap] {
+      desk.session.resize((if is_too_small[repeat] { 40 } else { 80 }, 24))
       desk.wait(Duration.from_ms(pause))
       desk.type_keys(key)
     }
 
+    desk.session.resize((80, 24))
+    desk.type_keys(key)
     expect desk.state.drawing == drawing and desk.state.light == light and desk.text() == text
   }
 }
