@@ -12,10 +12,9 @@ import ./screen
 pub fn show(edit state: App, folder: Path) {
   ui.with_size((columns, rows) => {
     // Nobody should draw on a picture that they can't see.
-    if screen.has_room(columns, rows) {
-      handle_keys(edit state, folder)
-      run_light(edit state)
-    }
+    has_room = screen.has_room(columns, rows)
+    handle_keys(edit state, folder, has_room)
+    if has_room { run_light(edit state) }
 
     ui.canvas((edit frame) => screen.draw(edit frame, state))
   })
@@ -24,12 +23,15 @@ pub fn show(edit state: App, folder: Path) {
 // A timer with a new name starts afresh, so each choice gets its whole time.
 fn run_light(edit state: App) {
   if state.light.mode is :cycling and ui.after("light {state.waiting_since.ms()}", state.dwell()) {
-    state.tick(ui.elapsed())
+    state.tick(listening_time(state))
   }
 }
 
-fn handle_keys(edit state: App, folder: Path) {
-  now = ui.elapsed()
+// This clock stops during a save. No keys are read then, so a held key would seem to have paused.
+fn listening_time(state: App) -> Duration { ui.elapsed() - state.time_spent_saving }
+
+fn handle_keys(edit state: App, folder: Path, has_room: Bool) {
+  now = listening_time(state)
   ui.intercept_keys(event => {
     :key(key, mods) = event else return false
 
@@ -39,23 +41,41 @@ fn handle_keys(edit state: App, folder: Path) {
       return false
     }
 
-    if read_key(edit state, key, now) is some(choice) { carry_out(edit state, choice, folder) }
+    if not has_room {
+      note_repeat(edit state, key, now)
+    } else if read_key(edit state, key, now) is some(choice) {
+      carry_out(edit state, choice, folder)
+    }
+
     true
   })
 }
 
-fn carry_out(edit state: App, choice: Choice, folder: Path) {
-  if choice is :save | :new_sheet {
-    cards.save_if_new(edit state, folder) catch e {
-      state.notice = "Your picture is still here, but it isn't saved: {e.reason}"
-      return
-    }
-  }
+// Picks nothing, but keeps up with a held key, so that its next repeat isn't taken for a press.
+fn note_repeat(edit state: App, key: Key, now: Duration) {
+  if state.last_pick.is_repeated_by(lower_case(key), now) { return }
+  if key is :char(' ') | :enter and state.presses.is_echo(now) { _ = state.press(now) }
+}
 
+fn carry_out(edit state: App, choice: Choice, folder: Path) {
+  if choice is :save | :new_sheet and not save_card(edit state, folder) { return }
   state.choose(choice)
 
   // main saves the card, as it does however the program ends.
   if choice is :quit { ui.quit() }
+}
+
+// Returns false if it failed, and tells the painter why.
+fn save_card(edit state: App, folder: Path) -> Bool {
+  started = Clock.monotonic()
+  var is_saved = true
+  cards.save_if_new(edit state, folder) catch e {
+    state.notice = "Your picture is still here, but it isn't saved: {e.reason}"
+    is_saved = false
+  }
+
+  state.time_spent_saving += Clock.monotonic() - started
+  is_saved
 }
 
 // Returns the choice that a key picks, if any. Every one comes from a page, so the single key can
