@@ -1,21 +1,20 @@
 # Notes
 
 ## Open questions
-- **Are half and quarter turns enough?** Thirds and sixths of a turn don't land on a terminal's square dots, so their copies would mismatch. They're left out.
-- **Is a cycling light a deadline?** The spec asks for cycling directions and for no deadline. We take it to mean that waiting never does anything, and that a missed choice always comes round again.
-- **Should an unfinished piece be reopened another day?** The spec only speaks of saving finished cards, so a card is a picture and can't be drawn on again.
+- **What if a helper leaves the light on Save and quit?** A press picks what's lit, so the painter's first press saves the card and ends the program, and they reach no other choice. An Enter switch can't be told from the helper's own Enter, so we let it pick.
 
 ## Rules that must always hold
 1. My stroke appears in all its symmetrical places and nowhere else, with no mismatch at the seams.
 2. If I switch to another pattern and back, my picture is exactly as it was.
 3. Coloring a shape colors all of it and all its twins, and never crosses or covers a line.
 4. I can do everything with the single key. Whatever keys a helper pressed before me, I can reach every choice with my one switch, whether it sends Space or Enter.
-5. Nothing has a deadline. Waiting changes nothing, and a choice that I missed comes round again.
+5. Nothing has a deadline, not even the cycling light. Waiting never acts, and a choice that I missed comes round again.
 6. A slip costs me nothing: however long I hold a key down, it picks one choice at most, and a stroke or a color can be undone.
 7. My picture isn't lost when I finish, and no card is ever written over.
 
 ## Other rules
 - The sheet is 41 dots square, and borders and wallpapers repeat every 16 dots.
+- Patterns have half and quarter turns only. Thirds and sixths can't be exact on square dots, and exact copies matter more.
 - A piece starts as a Flower rosette, with the pen down at the center.
 - A stroke is 2, 4 or 8 dots long, and stops early at the edge of the paper.
 - A line through a colored shape leaves both parts colored.
