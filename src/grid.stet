@@ -38,6 +38,12 @@ pub table Direction | dx: Int | dy: Int {
 // Returns the next dot that way, or none at the edge of the sheet.
 pub fn Dot.step(self, direction: Direction) -> Dot? { dot_at(@x + direction.dx, @y + direction.dy) }
 
+// Whether two dots share a side. Those that only meet at a corner don't.
+pub spec fn are_beside(a: Dot, b: Dot) -> Bool {
+  (a.x == b.x and (a.y == b.y + 1 or a.y == b.y - 1))
+    or (a.y == b.y and (a.x == b.x + 1 or a.x == b.x - 1))
+}
+
 // The dots that the pen passes over, including where it starts and stops.
 pub type Stroke = List<Dot> where it.size > 0
 

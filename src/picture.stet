@@ -1,4 +1,6 @@
 // What's on the sheet under one pattern.
+part shape_proof
+
 import ./grid { Direction, Dot }
 import ./symmetry { Pattern }
 
@@ -42,9 +44,19 @@ pub fn Picture.draw(edit self, stroke: [Dot]) {
 pub fn Picture.fill(edit self, spot: Dot, color: Color) {
   claim @pattern == old @pattern
   claim every dot: Dot { (@at(dot) is :ink) == ((old self).at(dot) is :ink) }
-  claim every dot: Dot { @at(dot) == (old self).at(dot) or @at(dot) == :wash(color) }
+  claim every dot: Dot {
+    @at(dot) == if (old self).are_joined(spot, dot) { :wash(color) } else { (old self).at(dot) }
+  }
 
-  for home in @shape_at(spot) { @paints[home.index()] = :wash(color) }
+  homes = @shape_at(spot)
+  for done, home in homes {
+    invariant every dot: Dot {
+      @at(dot)
+        == if homes[..done].has(@pattern.home(dot)) { :wash(color) } else { (old self).at(dot) }
+    }
+
+    @paints[home.index()] = :wash(color)
+  }
 }
 
 // Returns the homes of the shape that `spot` is in, which stand for the shape and all its twins.
@@ -52,19 +64,39 @@ pub fn Picture.fill(edit self, spot: Dot, color: Color) {
 // The search goes from home to home, so it follows a shape across a seam or off the sheet. It never
 // steps diagonally, since that would slip between the dots of a slanting line.
 pub fn Picture.shape_at(self, spot: Dot) -> List<Dot> {
-  claim every home in result { @paints[home.index()] is not :ink }
+  claim every home in result {
+    @paints[home.index()] is not :ink and @pattern.home(home) == home
+  }
 
+  claim every dot: Dot { result.has(@pattern.home(dot)) == @are_joined(spot, dot) }
+
+  proof joined_to_itself(self, spot)
   var homes = List<Dot>(), is_seen = [false; grid.dot_count], waiting: List<Dot> = [spot]
   while waiting.pop() is some(dot) {
+    invariant every home: Dot { is_seen[home.index()] == homes.has(home) }
+    invariant every home in homes { @pattern.home(home) == home and @are_joined(spot, home) }
+    invariant every next in waiting { @at(next) is :ink or @are_joined(spot, next) }
+    invariant @is_covered(homes, spot) or waiting.has(spot)
+    invariant every home in homes {
+      every next: Dot {
+        if grid.are_beside(home, next) { @is_covered(homes, next) or waiting.has(next) }
+      }
+    }
+
     home = @pattern.home(dot)
     if is_seen[home.index()] or @paints[home.index()] is :ink { continue }
+    proof joined_to_home(self, spot, dot)
     is_seen[home.index()] = true
     homes.push(home)
     for direction in sides {
-      if home.step(direction) is some(next) { waiting.push(next) }
+      if home.step(direction) is some(next) {
+        proof joined_one_further(self, spot, home, next)
+        waiting.push(next)
+      }
     }
   }
 
+  proof search_is_exact(self, spot, homes)
   homes
 }
 

@@ -104,3 +104,62 @@ proof fn slides_suit_turns(slides: Slides, across: Int, down: Int) {
     is_slide(slides, across, down) == is_slide(slides, -down, across)
   }
 }
+
+// Whatever is beside a dot has a twin beside that dot's home. So a search that only looks around
+// homes misses nothing, even at a seam or at the edge of the sheet.
+pub proof fn homes_have_every_neighbor(pattern: Pattern, dot: Dot, neighbor: Dot) {
+  require grid.are_beside(dot, neighbor)
+  claim any next: Dot {
+    grid.are_beside(pattern.home(dot), next) and pattern.home(next) == pattern.home(neighbor)
+  }
+
+  home = pattern.home(dot)
+  home_is_a_twin(pattern, dot)
+  home_is_inside(pattern, dot)
+  twins_have_like_neighbors(pattern, dot, neighbor, home)
+  prove every next: Dot {
+    if are_twins(pattern, neighbor, next) { pattern.home(next) == pattern.home(neighbor) }
+  } by {
+    twins_share_a_home(pattern, neighbor, next)
+  }
+}
+
+pub proof fn home_is_a_twin(pattern: Pattern, dot: Dot) {
+  claim are_twins(pattern, dot, pattern.home(dot))
+
+  turned_is_a_twin(pattern, dot)
+  turned_is_a_twin(pattern, reflect(pattern.mirror, dot))
+  mirror_makes_twins(pattern, dot, pattern.home(dot))
+}
+
+proof fn turned_is_a_twin(pattern: Pattern, dot: Dot) {
+  claim turns_onto(pattern, dot.x, dot.y, pattern.first_turned(dot))
+
+  slid_is_a_twin(pattern.slides, dot)
+  slid_is_a_twin(pattern.slides, half_turn(dot))
+  slid_is_a_twin(pattern.slides, quarter_turn(dot))
+  slid_is_a_twin(pattern.slides, half_turn(quarter_turn(dot)))
+}
+
+proof fn slid_is_a_twin(slides: Slides, dot: Dot) {
+  spec slid = first_slid(slides, dot)
+  claim is_slide(slides, slid.x - dot.x, slid.y - dot.y)
+}
+
+// Whether the dot is clear of each edge that the pattern carries on past.
+spec fn is_inside(pattern: Pattern, dot: Dot) -> Bool {
+  (pattern.slides is :no_slides or -20 < dot.x < 20)
+    and (pattern.slides is :no_slides | :row or -20 < dot.y < 20)
+}
+
+proof fn home_is_inside(pattern: Pattern, dot: Dot) { claim is_inside(pattern, pattern.home(dot)) }
+
+proof fn twins_have_like_neighbors(pattern: Pattern, dot: Dot, neighbor: Dot, twin: Dot) {
+  require grid.are_beside(dot, neighbor), are_twins(pattern, dot, twin), is_inside(pattern, twin)
+  claim (twin.step(:up) is some(next) and are_twins(pattern, neighbor, next))
+      or (twin.step(:right) is some(next) and are_twins(pattern, neighbor, next))
+      or (twin.step(:down) is some(next) and are_twins(pattern, neighbor, next))
+      or (twin.step(:left) is some(next) and are_twins(pattern, neighbor, next)) by {
+    cases pattern
+  }
+}

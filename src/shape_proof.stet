@@ -1,0 +1,152 @@
+// What it means for dots to be in one shape, and the lemmas that tie `Picture.shape_at` to that.
+part of picture
+
+// Whether `to` is in the shape that `from` is in, or in one of that shape's twins. That's so if
+// there's a way between them that never touches a line.
+pub spec fn Picture.are_joined(self, from: Dot, to: Dot) -> Bool {
+  opaque
+  any way: Way { @leads(from, to, way.moves) }
+}
+
+spec data Way { moves: Int }
+
+spec fn Picture.leads(self, from: Dot, to: Dot, moves: Int) -> Bool {
+  if moves <= 0 { return from == to and @at(to) is not :ink }
+  any last: Dot { @leads(from, last, moves - 1) and @is_move(last, to) }
+}
+
+// Each move of a way goes to a dot that's beside it, or to a twin.
+pub spec fn Picture.is_move(self, from: Dot, to: Dot) -> Bool {
+  opaque
+  @at(to) is not :ink and (grid.are_beside(from, to) or symmetry.are_twins(@pattern, from, to))
+}
+
+proof fn moves_by_homes(picture: Picture, from: Dot, to: Dot) {
+  claim picture.is_move(from, to)
+    == (picture.at(to) is not :ink
+      and (grid.are_beside(from, to) or picture.pattern.home(from) == picture.pattern.home(to)))
+
+  symmetry.twins_share_a_home(picture.pattern, from, to)
+}
+
+pub proof fn joined_to_itself(picture: Picture, dot: Dot) {
+  claim picture.are_joined(dot, dot) == (picture.at(dot) is not :ink)
+
+  joined_dots_are_clear(picture, dot, dot)
+  way_joins(picture, dot, dot, Way { moves: 0 })
+}
+
+proof fn way_joins(picture: Picture, from: Dot, to: Dot, way: Way) {
+  claim if picture.leads(from, to, way.moves) { picture.are_joined(from, to) }
+}
+
+pub proof fn joined_dots_are_clear(picture: Picture, from: Dot, to: Dot) {
+  claim if picture.are_joined(from, to) {
+    picture.at(from) is not :ink and picture.at(to) is not :ink
+  }
+
+  prove every way: Way {
+    if picture.leads(from, to, way.moves) {
+      picture.at(from) is not :ink and picture.at(to) is not :ink
+    }
+  } by {
+    ways_are_clear(picture, from, to, way.moves)
+  }
+}
+
+proof fn ways_are_clear(picture: Picture, from: Dot, to: Dot, moves: Int) {
+  require picture.leads(from, to, moves)
+  claim picture.at(from) is not :ink and picture.at(to) is not :ink
+  decreases moves
+
+  if moves > 0 {
+    prove every last: Dot {
+      if picture.leads(from, last, moves - 1) { picture.at(from) is not :ink }
+    } by {
+      ways_are_clear(picture, from, last, moves - 1)
+    }
+  }
+}
+
+proof fn joined_one_further(picture: Picture, from: Dot, last: Dot, to: Dot) {
+  require picture.are_joined(from, last)
+  require grid.are_beside(last, to) or picture.pattern.home(last) == picture.pattern.home(to)
+  claim picture.at(to) is :ink or picture.are_joined(from, to)
+
+  moves_by_homes(picture, last, to)
+  prove every way: Way {
+    if picture.leads(from, last, way.moves) and picture.is_move(last, to) {
+      picture.are_joined(from, to)
+    }
+  } by {
+    prove picture.leads(from, last, max(way.moves, 0))
+    way_joins(picture, from, to, Way { moves: max(way.moves, 0) + 1 })
+  }
+}
+
+proof fn home_is_its_own(pattern: Pattern, dot: Dot) {
+  claim pattern.home(pattern.home(dot)) == pattern.home(dot)
+
+  symmetry.home_is_a_twin(pattern, dot)
+  symmetry.twins_share_a_home(pattern, dot, pattern.home(dot))
+}
+
+proof fn joined_to_home(picture: Picture, from: Dot, to: Dot) {
+  spec home = picture.pattern.home(to)
+  claim picture.pattern.home(home) == home
+  claim picture.are_joined(from, home) == picture.are_joined(from, to)
+
+  home_is_its_own(picture.pattern, to)
+  joined_dots_are_clear(picture, from, to)
+  joined_dots_are_clear(picture, from, home)
+  if picture.are_joined(from, to) { joined_one_further(picture, from, to, home) }
+  if picture.are_joined(from, home) { joined_one_further(picture, from, home, to) }
+}
+
+// Whether a search that has found `homes` has no need to visit this dot.
+spec fn Picture.is_covered(self, homes: [Dot], dot: Dot) -> Bool {
+  @at(dot) is :ink or homes.has(@pattern.home(dot))
+}
+
+spec fn Picture.is_closed(self, homes: [Dot]) -> Bool {
+  every home in homes {
+    every next: Dot {
+      if grid.are_beside(home, next) { @is_covered(homes, next) }
+    }
+  }
+}
+
+proof fn search_is_exact(picture: Picture, spot: Dot, homes: [Dot]) {
+  require every home in homes { picture.are_joined(spot, home) }
+  require picture.is_covered(homes, spot), picture.is_closed(homes)
+  claim every dot: Dot {
+    homes.has(picture.pattern.home(dot)) == picture.are_joined(spot, dot)
+  } by {
+    joined_to_home(picture, spot, dot)
+    prove every way: Way {
+      if picture.leads(spot, dot, way.moves) { homes.has(picture.pattern.home(dot)) }
+    } by {
+      no_way_leaves(picture, homes, spot, dot, way.moves)
+    }
+  }
+}
+
+proof fn no_way_leaves(picture: Picture, homes: [Dot], from: Dot, to: Dot, moves: Int) {
+  require picture.is_covered(homes, from), picture.is_closed(homes), picture.leads(from, to, moves)
+  claim homes.has(picture.pattern.home(to))
+  decreases moves
+
+  if moves > 0 {
+    prove every last: Dot {
+      if picture.leads(from, last, moves - 1) and picture.is_move(last, to) {
+        homes.has(picture.pattern.home(to))
+      }
+    } by {
+      no_way_leaves(picture, homes, from, last, moves - 1)
+      moves_by_homes(picture, last, to)
+      if grid.are_beside(last, to) {
+        symmetry.homes_have_every_neighbor(picture.pattern, last, to)
+      }
+    }
+  }
+}
