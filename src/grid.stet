@@ -14,6 +14,10 @@ pub const center = Dot { x: 0, y: 0 }
 pub const dots: List<Dot> =
   List.filled_by(dot_count, index => { Dot { x: index % side - radius, y: index / side - radius } })
 
+pub proof fn every_dot_is_listed() {
+  claim every dot: Dot { dots.has(dot) } by { prove dots[dot.index()] == dot }
+}
+
 // Returns none if the position is off the sheet.
 pub fn dot_at(x: Int, y: Int) -> Dot? { Dot { x: try Coordinate.of(x), y: try Coordinate.of(y) } }
 

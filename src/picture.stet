@@ -104,16 +104,52 @@ const sides: [Direction; 4] = [:up, :right, :down, :left]
 
 // Returns one spot for each shape and its twins, from the center outward.
 pub fn Picture.spots(self) -> List<Dot> {
+  claim every spot in result { @at(spot) is not :ink and @pattern.home(spot) == spot }
+
+  // Every shape has a spot, and none has two.
+  claim every dot: Dot {
+    @at(dot) is :ink or any spot in result { @are_joined(spot, dot) }
+  }
+
+  claim every i, a in result {
+    every j, b in result { i == j or not @are_joined(a, b) }
+  }
+
+  var shapes = @shapes()
+  spec found = shapes
+  shapes.sort_by(outer_reach)
+  proof shapes_in_any_order(self, found, shapes)
+  spots = shapes.map(homes => @clearest(homes))
+  proof one_spot_each(self, shapes, spots)
+  spots
+}
+
+// Returns the homes of each shape.
+fn Picture.shapes(self) -> List<List<Dot>> {
+  claim @is_divided_into(result)
+
   var shapes = List<List<Dot>>(), seen = Set<Dot>()
-  for dot in grid.dots {
+  for done, dot in grid.dots {
+    invariant every homes in shapes { @is_shape(homes) }
+    invariant are_apart(shapes)
+    invariant every home: Dot {
+      seen.has(home) == any homes in shapes { homes.has(home) }
+    }
+
+    invariant every earlier in grid.dots[..done] {
+      @at(earlier) is :ink or seen.has(@pattern.home(earlier))
+    }
+
     if @at(dot) is :ink or seen.has(@pattern.home(dot)) { continue }
     homes = @shape_at(dot)
+    proof found_a_shape(self, dot, homes)
+    proof new_shape_is_apart(self, shapes, homes, @pattern.home(dot))
     seen.extend(homes)
     shapes.push(homes)
   }
 
-  shapes.sort_by(outer_reach)
-  shapes.map(homes => @clearest(homes))
+  proof grid.every_dot_is_listed()
+  shapes
 }
 
 fn outer_reach(homes: List<Dot>) -> Int {
@@ -122,6 +158,8 @@ fn outer_reach(homes: List<Dot>) -> Int {
 
 // A spot that's clear of the lines is easy to see, and likely to be in a shape in other patterns.
 fn Picture.clearest(self, homes: [Dot]) -> Dot {
+  claim homes.has(result)
+
   homes.min_by(home => (@crowding(home), home.distance_squared())) else panic("a shape has dots")
 }
 

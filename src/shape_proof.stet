@@ -150,3 +150,156 @@ proof fn no_way_leaves(picture: Picture, homes: [Dot], from: Dot, to: Dot, moves
     }
   }
 }
+
+// Dots that are joined are in the same shape, whichever of them it's found from.
+pub proof fn joined_both_ways(picture: Picture, a: Dot, b: Dot) {
+  claim picture.are_joined(a, b) == picture.are_joined(b, a)
+
+  prove every way: Way {
+    if picture.leads(a, b, way.moves) { picture.are_joined(b, a) }
+  } by {
+    way_back(picture, a, b, way.moves)
+  }
+
+  prove every way: Way {
+    if picture.leads(b, a, way.moves) { picture.are_joined(a, b) }
+  } by {
+    way_back(picture, b, a, way.moves)
+  }
+}
+
+proof fn way_back(picture: Picture, from: Dot, to: Dot, moves: Int) {
+  require picture.leads(from, to, moves)
+  claim picture.are_joined(to, from)
+  decreases moves
+
+  joined_to_itself(picture, to)
+  if moves > 0 {
+    prove every last: Dot {
+      if picture.leads(from, last, moves - 1) and picture.is_move(last, to) {
+        picture.are_joined(to, from)
+      }
+    } by {
+      way_back(picture, from, last, moves - 1)
+      moves_by_homes(picture, last, to)
+      joined_dots_are_clear(picture, last, from)
+      joined_one_further(picture, to, to, last)
+      joined_through(picture, to, last, from)
+    }
+  }
+}
+
+pub proof fn joined_through(picture: Picture, a: Dot, b: Dot, c: Dot) {
+  claim if picture.are_joined(a, b) and picture.are_joined(b, c) { picture.are_joined(a, c) }
+
+  prove every way: Way {
+    if picture.are_joined(a, b) and picture.leads(b, c, way.moves) { picture.are_joined(a, c) }
+  } by {
+    way_onward(picture, a, b, c, way.moves)
+  }
+}
+
+proof fn way_onward(picture: Picture, start: Dot, from: Dot, to: Dot, moves: Int) {
+  require picture.are_joined(start, from), picture.leads(from, to, moves)
+  claim picture.are_joined(start, to)
+  decreases moves
+
+  if moves > 0 {
+    prove every last: Dot {
+      if picture.leads(from, last, moves - 1) and picture.is_move(last, to) {
+        picture.are_joined(start, to)
+      }
+    } by {
+      way_onward(picture, start, from, last, moves - 1)
+      moves_by_homes(picture, last, to)
+      joined_one_further(picture, start, last, to)
+    }
+  }
+}
+
+// Whether these are all the homes of one shape.
+spec fn Picture.is_shape(self, homes: [Dot]) -> Bool {
+  opaque
+  homes.size > 0 and every home in homes {
+    @at(home) is not :ink
+      and @pattern.home(home) == home
+      and every dot: Dot { homes.has(@pattern.home(dot)) == @are_joined(home, dot) }
+  }
+}
+
+spec fn share_no_dot(a: [Dot], b: [Dot]) -> Bool {
+  every dot in a { not b.has(dot) }
+}
+
+spec fn are_apart(shapes: [List<Dot>]) -> Bool {
+  every i, a in shapes {
+    every j, b in shapes { i == j or share_no_dot(a, b) }
+  }
+}
+
+spec fn Picture.is_divided_into(self, shapes: [List<Dot>]) -> Bool {
+  (every homes in shapes { @is_shape(homes) }) and are_apart(shapes) and every dot: Dot {
+    @at(dot) is :ink or any homes in shapes { homes.has(@pattern.home(dot)) }
+  }
+}
+
+proof fn found_a_shape(picture: Picture, spot: Dot, homes: [Dot]) {
+  require picture.at(spot) is not :ink
+  require every home in homes { picture.pattern.home(home) == home }
+  require every dot: Dot {
+    homes.has(picture.pattern.home(dot)) == picture.are_joined(spot, dot)
+  }
+
+  claim picture.is_shape(homes) and homes.has(picture.pattern.home(spot))
+
+  joined_to_itself(picture, spot)
+  prove every home in homes {
+    picture.at(home) is not :ink and picture.are_joined(spot, home)
+  } by {
+    joined_dots_are_clear(picture, spot, home)
+  }
+
+  prove every home in homes {
+    every dot: Dot {
+      picture.are_joined(home, dot) == picture.are_joined(spot, dot)
+    }
+  } by {
+    same_shape(picture, spot, home)
+  }
+}
+
+pub proof fn same_shape(picture: Picture, a: Dot, b: Dot) {
+  require picture.are_joined(a, b)
+  claim every dot: Dot { picture.are_joined(a, dot) == picture.are_joined(b, dot) } by {
+    joined_both_ways(picture, a, b)
+    joined_through(picture, a, b, dot)
+    joined_through(picture, b, a, dot)
+  }
+}
+
+proof fn new_shape_is_apart(picture: Picture, shapes: [List<Dot>], new: [Dot], home: Dot) {
+  require picture.is_shape(new), new.has(home)
+  require every homes in shapes { picture.is_shape(homes) and not homes.has(home) }
+  claim every homes in shapes { share_no_dot(homes, new) and share_no_dot(new, homes) }
+}
+
+proof fn shapes_in_any_order(picture: Picture, shapes: [List<Dot>], sorted: [List<Dot>]) {
+  require picture.is_divided_into(shapes), is_permutation(sorted, shapes)
+  claim picture.is_divided_into(sorted)
+}
+
+proof fn one_spot_each(picture: Picture, shapes: [List<Dot>], spots: [Dot]) {
+  require picture.is_divided_into(shapes), spots.size == shapes.size
+  require every i, spot in spots { shapes[i].has(spot) }
+  claim every spot in spots {
+    picture.at(spot) is not :ink and picture.pattern.home(spot) == spot
+  }
+
+  claim every dot: Dot {
+    picture.at(dot) is :ink or any spot in spots { picture.are_joined(spot, dot) }
+  }
+
+  claim every i, a in spots {
+    every j, b in spots { i == j or not picture.are_joined(a, b) }
+  }
+}
