@@ -3,7 +3,7 @@
 // The picture is worked out from those two each time, and never stored. That's why a change of
 // pattern can't damage it.
 import ./grid { Dot, Stroke }
-import ./picture { Color, Picture }
+import ./picture { Color, Paint, Picture }
 import ./symmetry { Pattern }
 
 pub type Mark =
@@ -21,9 +21,39 @@ pub fn Drawing.new(pattern: Pattern) -> Drawing { Drawing { pattern } }
 
 pub fn Drawing.add(edit self, take mark: Mark) {
   claim @marks == old @marks + [old mark] and @pattern == old @pattern
+  claim @undone.is_empty()
+
+  // The picture gains just what the mark stands for.
+  claim every dot: Dot {
+    @picture().at(dot) == paint_after((old self).picture(), old mark, dot)
+  }
 
   @marks.push(mark)
   @undone.clear()
+  proof last_mark_goes_on_top(old self, self, old mark)
+}
+
+pub spec fn paint_after(sheet: Picture, mark: Mark, dot: Dot) -> Paint {
+  match mark {
+    :line(stroke) if picture.passes_twin(sheet.pattern, stroke, dot) => :ink
+    :fill(spot, color) if sheet.are_joined(spot, dot) => :wash(color)
+    else => sheet.at(dot)
+  }
+}
+
+proof fn last_mark_goes_on_top(before: Drawing, after: Drawing, mark: Mark) {
+  require after.pattern == before.pattern, after.marks == before.marks + [mark]
+  claim every dot: Dot {
+    after.picture().at(dot) == paint_after(before.picture(), mark, dot)
+  }
+
+  if before.picture() returns was and after.picture() returns now {
+    prove every n in 0..before.marks.size + 1 {
+      Drawing.picture.given(after).after(n).sheet == Drawing.picture.given(before).after(n).sheet
+    }
+
+    prove every dot: Dot { now.at(dot) == paint_after(was, mark, dot) }
+  }
 }
 
 // Returns false if there's nothing to undo.
@@ -58,8 +88,13 @@ pub fn Drawing.picture(self) -> Picture {
   claim result.pattern == @pattern
   claim every dot: Dot { (result.at(dot) is :ink) == is_inked(@pattern, @marks, dot) }
 
+  // No shape is ever left partly colored, and its twins match it.
+  claim result.is_even()
+
   var sheet = Picture.blank(@pattern)
   for mark in @marks {
+    invariant sheet.is_even()
+
     match mark {
       :line(stroke) => sheet.draw(stroke)
       :travel(_) => {}

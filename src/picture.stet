@@ -24,6 +24,7 @@ pub type Picture { pub readonly pattern: Pattern, paints: [Paint; grid.dot_count
 pub fn Picture.blank(pattern: Pattern) -> Picture {
   claim result.pattern == pattern
   claim every dot: Dot { result.at(dot) == :wash(:paper) }
+  claim result.is_even()
 
   Picture { pattern, paints: [:wash(:paper); grid.dot_count] }
 }
@@ -37,6 +38,8 @@ pub fn Picture.draw(edit self, stroke: [Dot]) {
     @at(dot) == if passes_twin(@pattern, stroke, dot) { :ink } else { (old self).at(dot) }
   }
 
+  claim if (old self).is_even() { @is_even() }
+
   for passed in stroke { @set(passed, :ink) }
 }
 
@@ -47,6 +50,8 @@ pub fn Picture.fill(edit self, spot: Dot, color: Color) {
   claim every dot: Dot {
     @at(dot) == if (old self).are_joined(spot, dot) { :wash(color) } else { (old self).at(dot) }
   }
+
+  claim if (old self).is_even() { @is_even() } by { shapes_end_at_lines(old self, spot) }
 
   homes = @shape_at(spot)
   for done, home in homes {

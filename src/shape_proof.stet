@@ -303,3 +303,55 @@ proof fn one_spot_each(picture: Picture, shapes: [List<Dot>], spots: [Dot]) {
     every j, b in spots { i == j or not picture.are_joined(a, b) }
   }
 }
+
+// Whether the paint only ever changes at a line.
+pub spec fn Picture.is_even(self) -> Bool {
+  opaque
+  every a: Dot {
+    every b: Dot {
+      if grid.are_beside(a, b) { @at(a) is :ink or @at(b) is :ink or @at(a) == @at(b) }
+    }
+  }
+}
+
+pub proof fn a_shape_is_one_color(picture: Picture, spot: Dot) {
+  require picture.is_even()
+  claim every dot: Dot {
+    if picture.are_joined(spot, dot) { picture.at(dot) == picture.at(spot) }
+  } by {
+    prove every way: Way {
+      if picture.leads(spot, dot, way.moves) { picture.at(dot) == picture.at(spot) }
+    } by {
+      way_is_one_color(picture, spot, dot, way.moves)
+    }
+  }
+}
+
+proof fn way_is_one_color(picture: Picture, from: Dot, to: Dot, moves: Int) {
+  require picture.is_even(), picture.leads(from, to, moves)
+  claim picture.at(to) == picture.at(from) and picture.at(to) is not :ink
+  decreases moves
+
+  if moves > 0 {
+    prove every last: Dot {
+      if picture.leads(from, last, moves - 1) and picture.is_move(last, to) {
+        picture.at(to) == picture.at(from)
+      }
+    } by {
+      way_is_one_color(picture, from, last, moves - 1)
+      moves_by_homes(picture, last, to)
+    }
+  }
+}
+
+proof fn shapes_end_at_lines(picture: Picture, spot: Dot) {
+  claim every a: Dot {
+    every b: Dot {
+      if grid.are_beside(a, b) and picture.are_joined(spot, a) {
+        picture.at(b) is :ink or picture.are_joined(spot, b)
+      }
+    }
+  } by {
+    joined_one_further(picture, spot, a, b)
+  }
+}
