@@ -1,6 +1,8 @@
 // The drawing table's state, and what each choice does to it. This module uses no ports.
+part app_proof
+
 import ./choices { Choice, Page }
-import ./drawing { Drawing }
+import ./drawing { Drawing, Mark }
 import ./grid { Direction, Dot, Stroke }
 import ./light { Light }
 import ./picture { Color, Picture }
@@ -87,7 +89,33 @@ pub fn App.choose(edit self, choice: Choice) {
     @drawing.pattern == pattern and @drawing.marks == old @drawing.marks
   }
 
-  claim if choice is :open(_) { @drawing == old @drawing }
+  // A stroke goes from the pen, the way that was picked. At the edge it makes no mark.
+  claim if choice is :stroke(direction) {
+    is_stroke(old self, (old @drawing).pen().stroke(direction, old @length.steps), @drawing)
+  }
+
+  // A color goes on all of the chosen shape and its twins, and nowhere else.
+  claim if choice is :paint(color) {
+    if (old self).spot() is some(spot) {
+      (@drawing == old @drawing or adds_mark(old @drawing, @drawing, :fill(spot, color)))
+        and every dot: Dot {
+          @drawing.picture().at(dot)
+            == drawing.paint_after((old @drawing).picture(), :fill(spot, color), dot)
+        }
+    } else {
+      @drawing == old @drawing
+    }
+  }
+
+  // Undo and redo move the latest mark, if there is one, and only that.
+  claim if choice is :undo { is_undo(old @drawing, @drawing) }
+  claim if choice is :redo { is_redo(old @drawing, @drawing) }
+
+  // No other choice touches the drawing, or raises or lowers the pen, or changes a stroke's length.
+  claim choice is :stroke(_) | :paint(_) | :undo | :redo | :switch_to(_) | :new_sheet
+    or @drawing == old @drawing
+  claim choice is :new_sheet or @is_pen_down == ((old @is_pen_down) != (choice is :lift_pen))
+  claim (@length != old @length) == (choice is :change_length)
 
   @notice = ""
   match choice {
@@ -176,6 +204,12 @@ fn App.move_pen(edit self, direction: Direction) {
 
 // Returns a dot in the chosen shape, or none if the sheet is all ink.
 pub fn App.spot(self) -> Dot? {
+  claim if result is some(spot) {
+    @drawing.picture().at(spot) is not :ink
+  } else {
+    every dot: Dot { @drawing.picture().at(dot) is :ink }
+  }
+
   sheet = @drawing.picture()
   if sheet.at(@chosen) is :ink { sheet.spots().first() } else { @chosen }
 }
@@ -196,6 +230,7 @@ fn App.hop(edit self) {
 
 fn App.paint(edit self, color: Color) {
   spot = @spot() else return @note_no_shapes()
+  proof picture.a_shape_is_one_color(@drawing.picture(), spot)
   if @drawing.picture().at(spot) != :wash(color) { @drawing.add(:fill(spot, color)) }
   @is_glowing = false
   @light.open(:color)

@@ -76,11 +76,23 @@ pub fn Drawing.switch_to(edit self, pattern: Pattern) {
 
 // The pen is where its last stroke ended, so an undo takes it back too.
 pub fn Drawing.pen(self) -> Dot {
-  for mark in reverse @marks {
+  claim result == pen_after(@marks)
+
+  for at, mark in reverse @marks {
+    invariant pen_after(@marks[..at]) == pen_after(@marks)
+
     if mark is :line(stroke) | :travel(stroke) { return stroke[stroke.size - 1] }
   }
 
   grid.center
+}
+
+spec fn pen_after(marks: [Mark]) -> Dot {
+  last = marks.last() else return grid.center
+  match last {
+    :line(stroke) | :travel(stroke) => stroke[stroke.size - 1]
+    :fill(_, _) => pen_after(marks[..marks.size - 1])
+  }
 }
 
 pub fn Drawing.picture(self) -> Picture {

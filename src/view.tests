@@ -86,6 +86,33 @@ test "arrows and the number pad steer the pen" {
   expect after_typing("3,3\x1b[H").state.drawing.pen() == Dot { x: 4, y: 4 }
 }
 
+test "each direction goes the way that it says, by its title, its digit and its key" {
+  (title, digit, key, x, y) = each(
+    ("↑ Up", "8", up, 0, -4),
+    ("↗ Up and right", "9", "\x1b[5~", 4, -4),
+    ("→ Right", "6", right, 4, 0),
+    ("↘ Down and right", "3", "\x1b[6~", 4, 4),
+    ("↓ Down", "2", down, 0, 4),
+    ("↙ Down and left", "1", "\x1b[F", -4, 4),
+    ("← Left", "4", "\x1b[D", -4, 0),
+    ("↖ Up and left", "7", "\x1b[H", -4, -4),
+  )
+
+  var desk = Table.new()
+  desk.pick(title)
+  expect desk.state.drawing.pen() == grid.dot_at(x, y)
+  expect after_typing(digit).state.drawing == desk.state.drawing
+  expect after_typing(key).state.drawing == desk.state.drawing
+}
+
+test "a stroke is as long as the menu says" {
+  (keys, name, steps) = each(("m", "medium", 4), ("em", "long", 8), ("e,em", "short", 2))
+  var desk = after_typing(keys)
+  expect desk.text().contains("Stroke length: {name}")
+  desk.type_keys("d6")
+  expect desk.state.drawing.pen().x == steps
+}
+
 test "a stroke shows on both sides of the center" {
   var desk = after_typing("6,6")
   expect desk.text().contains(" ▀▀▀▀▀▀▀▀█▀▀▀▀▀▀▀")
@@ -304,6 +331,26 @@ test "the single key colors shapes, and a color that's only lit isn't kept" {
   for title in ["Color the shapes", "Next shape", "Teal", "Next shape", "Draw"] { desk.pick(title) }
   expect desk.state.drawing.picture().at(Dot { x: 20, y: 20 }) == :wash(:teal)
   expect desk.state.drawing.picture().at(Dot { x: 6, y: 2 }) == :wash(:paper)
+}
+
+test "each color paints the shade that its name says, by its title and its digit" {
+  (title, digit, shade) = each(
+    ("Rose", "1", 211),
+    ("Poppy", "2", 167),
+    ("Apricot", "3", 215),
+    ("Gold", "4", 221),
+    ("Leaf", "5", 107),
+    ("Teal", "6", 73),
+    ("Sky", "7", 117),
+    ("Violet", "8", 140),
+    ("No color", "0", 230),
+  )
+
+  var desk = after_typing("c1 ")
+  desk.pick(title)
+  sheet = desk.state.drawing.picture()
+  expect sheet.at(grid.center) is :wash(color) and art.shade(color) == shade
+  expect after_typing("c{digit}").state.drawing.picture() == sheet
 }
 
 test "off the drawing page, the arrows move the light and not the pen" {
