@@ -107,6 +107,14 @@ pub fn App.choose(edit self, choice: Choice) {
     }
   }
 
+  // A hop goes from each shape to the next one's spot, and from the last to the first.
+  spec sheet = (old @drawing).picture()
+  claim if choice is :hop and (old self).spot() is some(from) {
+    every i, spot in sheet.spots() {
+      if sheet.are_joined(spot, from) { @spot() == sheet.spots()[(i + 1) % sheet.spots().size] }
+    }
+  }
+
   // Undo and redo move the latest mark, if there is one, and only that.
   claim if choice is :undo { is_undo(old @drawing, @drawing) }
   claim if choice is :redo { is_redo(old @drawing, @drawing) }
@@ -204,6 +212,8 @@ fn App.move_pen(edit self, direction: Direction) {
 
 // Returns a dot in the chosen shape, or none if the sheet is all ink.
 pub fn App.spot(self) -> Dot? {
+  claim terminates
+  claim never panics
   claim if result is some(spot) {
     @drawing.picture().at(spot) is not :ink
   } else {
@@ -220,10 +230,24 @@ fn App.choose_shape(edit self, spot: Dot) {
 }
 
 fn App.hop(edit self) {
+  claim never panics
+
   sheet = @drawing.picture()
   spots = sheet.spots()
-  homes = sheet.shape_at(@spot() else return @note_no_shapes())
+  from = @spot() else return @note_no_shapes()
+  homes = sheet.shape_at(from)
+  prove every spot in spots { homes.has(spot) == sheet.are_joined(spot, from) } by {
+    picture.joined_both_ways(sheet, spot, from)
+  }
+
+  prove spots.any(spot => homes.has(spot))
   position = spots.find_where(spot => homes.has(spot)) else panic("every shape has a spot")
+  prove every i, spot in spots {
+    if sheet.are_joined(spot, from) { i == position }
+  } by {
+    picture.joined_through(sheet, spot, from, spots[position])
+  }
+
   @choose_shape(spots[(position + 1) % spots.size])
   if spots.size == 1 { @notice = "Lines that meet will make more shapes." }
 }

@@ -31,3 +31,38 @@ pub fn undo_takes_back_a_slip(start: App, slip: Choice) -> Bool {
   if state.drawing != start.drawing { state.choose(:undo) }
   state.drawing.picture() == start.drawing.picture() and state.drawing.pen() == start.drawing.pen()
 }
+
+// Wherever they start, as many hops as there are shapes come to every one of them. This returns
+// where they landed.
+pub fn hops_visit_every_shape(start: App) -> List<Dot> {
+  spec sheet = start.drawing.picture()
+  claim every dot: Dot {
+    sheet.at(dot) is :ink or any spot in result { sheet.are_joined(spot, dot) }
+  }
+
+  spots = start.drawing.picture().spots()
+  from = start.spot() else return []
+  spec first = spots.find_where(spot => sheet.are_joined(spot, from)) else 0
+  var state = copy start, visited = List<Dot>()
+  for hops in 0..spots.size {
+    invariant state.drawing == start.drawing and visited.size == hops
+    invariant state.spot() is some(spot)
+      and sheet.are_joined(spots[round(first + hops, spots.size)], spot)
+    invariant every i, spot in visited { spot == spots[round(first + i + 1, spots.size)] }
+
+    state.choose(:hop)
+    visited.push(state.spot() else break)
+    proof picture.joined_to_itself(sheet, visited[hops])
+  }
+
+  prove every i, spot in spots {
+    visited[round(i + spots.size - first - 1, spots.size)] == spot
+  }
+
+  visited
+}
+
+// Where a position that may be past the end of a list comes to, if it starts again at the front.
+spec fn round(position: Int, size: Int) -> Int {
+  if position < size { position } else { position - size }
+}

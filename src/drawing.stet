@@ -96,6 +96,9 @@ spec fn pen_after(marks: [Mark]) -> Dot {
 }
 
 pub fn Drawing.picture(self) -> Picture {
+  claim terminates
+  claim never panics
+
   // There's ink at every twin of every line's dots, and nowhere else.
   claim result.pattern == @pattern
   claim every dot: Dot { (result.at(dot) is :ink) == is_inked(@pattern, @marks, dot) }

@@ -69,6 +69,8 @@ pub fn Picture.fill(edit self, spot: Dot, color: Color) {
 // The search goes from home to home, so it follows a shape across a seam or off the sheet. It never
 // steps diagonally, since that would slip between the dots of a slanting line.
 pub fn Picture.shape_at(self, spot: Dot) -> List<Dot> {
+  claim terminates
+  claim never panics
   claim every home in result {
     @paints[home.index()] is not :ink and @pattern.home(home) == home
   }
@@ -78,6 +80,9 @@ pub fn Picture.shape_at(self, spot: Dot) -> List<Dot> {
   proof joined_to_itself(self, spot)
   var homes = List<Dot>(), is_seen = [false; grid.dot_count], waiting: List<Dot> = [spot]
   while waiting.pop() is some(dot) {
+    decreases waiting.size + 4 * is_seen.count(seen => not seen)
+    invariant waiting.size + 4 * is_seen.count(seen => not seen) <= 1 + 4 * grid.dot_count
+    invariant homes.size + is_seen.count(seen => not seen) <= grid.dot_count
     invariant every home: Dot { is_seen[home.index()] == homes.has(home) }
     invariant every home in homes { @pattern.home(home) == home and @are_joined(spot, home) }
     invariant every next in waiting { @at(next) is :ink or @are_joined(spot, next) }
@@ -109,6 +114,8 @@ const sides: [Direction; 4] = [:up, :right, :down, :left]
 
 // Returns one spot for each shape and its twins, from the center outward.
 pub fn Picture.spots(self) -> List<Dot> {
+  claim terminates
+  claim never panics
   claim every spot in result { @at(spot) is not :ink and @pattern.home(spot) == spot }
 
   // Every shape has a spot, and none has two.
