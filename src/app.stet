@@ -50,6 +50,8 @@ pub type App {
   // What the last choice did, if the picture doesn't show that.
   pub notice: Text = "",
 }
+  // Only a save changes which picture counts as saved.
+  claim every method except [note_saved] { @last_card == old @last_card }
 
 pub fn App.new(pace: Pace = usual_pace) -> App { App { drawing: Drawing.new(:flower), pace } }
 
@@ -119,6 +121,16 @@ pub fn App.choose(edit self, choice: Choice) {
   claim if choice is :undo { is_undo(old @drawing, @drawing) }
   claim if choice is :redo { is_redo(old @drawing, @drawing) }
 
+  // A picture that isn't on a card is never cleared away, and any other is.
+  claim if choice is :new_sheet {
+    @drawing
+      == if (old self).has_nothing_to_lose() {
+        Drawing.new(old @drawing.pattern)
+      } else {
+        old @drawing
+      }
+  }
+
   // No other choice touches the drawing, or raises or lowers the pen, or changes a stroke's length.
   claim choice is :stroke(_) | :paint(_) | :undo | :redo | :switch_to(_) | :new_sheet
     or @drawing == old @drawing
@@ -156,8 +168,23 @@ pub fn App.choose(edit self, choice: Choice) {
 
 // Returns the picture, unless it's blank or is on the last card.
 pub fn App.unsaved(self) -> Picture? {
+  claim result == if @has_nothing_to_lose() { none } else { @drawing.picture() }
+
   sheet = @drawing.picture()
-  if sheet == Picture.blank(sheet.pattern) or @last_card?.picture == sheet { none } else { sheet }
+  if sheet.is_blank() or @last_card?.picture == sheet { none } else { sheet }
+}
+
+pub spec fn App.has_nothing_to_lose(self) -> Bool {
+  sheet = @drawing.picture()
+  @is_on_last_card() or every dot: Dot { sheet.at(dot) == :wash(:paper) }
+}
+
+pub spec fn App.is_on_last_card(self) -> Bool {
+  @last_card is some(card) and card.picture == @drawing.picture()
+}
+
+pub spec fn App.differs_only_in_card(self, other: App) -> Bool {
+  self == App { ..other, last_card: @last_card }
 }
 
 pub fn App.note_saved(edit self, name: Str) {
@@ -165,14 +192,13 @@ pub fn App.note_saved(edit self, name: Str) {
 }
 
 fn App.card_notice(self) -> Text? {
+  claim (result is not none) == @is_on_last_card()
+
   card = try @last_card
   if card.picture == @drawing.picture() { "Your card is saved as {card.name}." } else { none }
 }
 
 fn App.start_new_sheet(edit self) {
-  // A picture that isn't on a card is never cleared away.
-  claim if (old self).unsaved() is not none { @drawing == old @drawing }
-
   if @unsaved() is not none {
     @notice = "This picture isn't saved yet."
     return

@@ -5,8 +5,16 @@ import ./art
 
 // Saves the picture, unless it's blank or was the last one saved.
 pub fn save_if_new(edit state: App, folder: Path) {
-  // The picture only counts as saved once its card has been written.
-  claim before App.note_saved(_, _) { io.save_new returned _ }
+  // The picture only counts as saved once a card of it has been written, under that name.
+  claim before App.note_saved(noted, name) {
+    last io.save_new(path, text, _) returned _
+      and text == art.card(noted.drawing.picture())
+      and path == card_path(folder, name)
+  }
+
+  claim if succeeds { state.has_nothing_to_lose() } else { state == old state }
+  claim state.differs_only_in_card(old state)
+  claim if (old state).has_nothing_to_lose() { succeeds and io.save_new never called }
 
   sheet = state.unsaved() else return
   text = art.card(sheet)
@@ -19,8 +27,10 @@ pub fn save_if_new(edit state: App, folder: Path) {
     if taken.has(name) { continue }
 
     // Another painter who shares the folder may have just taken this name.
-    io.save_new("{folder}/{name}", text) catch io.Error { reason: :exists, .. } { continue }
+    io.save_new(card_path(folder, name), text) catch io.Error { reason: :exists, .. } { continue }
     state.note_saved(name)
     return
   }
 }
+
+fn card_path(folder: Path, name: Str) -> Path { "{folder}/{name}" }

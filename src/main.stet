@@ -14,6 +14,9 @@ import ./view
 // Nothing can replace or remove a card.
 claim never uses files except [io.make_folders, io.list_names, io.save_new]
 
+// Nothing else can call a picture saved.
+claim never uses App.note_saved except [cards.save_if_new]
+
 // A drawing table where one short stroke repeats into a whole pattern.
 data Options {
   folder: cli.File?,            // where cards are saved, or else in ./cards
@@ -44,6 +47,11 @@ fn run_on_screen(edit state: App, folder: Path) -> u8 {
 }
 
 fn main() -> u8 {
+  // However the table closes, its picture is then saved, or else printed.
+  claim after run_on_screen returned _ { keep_picture called }
+  claim after run_on_screen failed _ { keep_picture called }
+  claim if keep_picture returned false { result == 1 }
+
   options = cli.read<Options>("painter") catch e { return cli.report(e) }
   folder: Path = if options.folder is some(named) { named.path() } else { "cards" }
 
@@ -55,14 +63,27 @@ fn main() -> u8 {
     io.report(1, "painter: can't use the terminal: {e}")
   }
 
+  if keep_picture(edit state, folder) { exit_code } else { 1 }
+}
+
+// Saves the picture and shows its card. Returns false if it could only be printed.
+fn keep_picture(edit state: App, folder: Path) -> Bool {
+  claim state.drawing == old state.drawing
+  claim if result {
+    state.has_nothing_to_lose()
+  } else {
+    any Console.print(text) returned _ { text == art.card(state.drawing.picture()) }
+  }
+
   cards.save_if_new(edit state, folder) catch e {
     Console.print(art.card(state.drawing.picture()))
-    return io.report(1, "painter: can't save the card, so it's printed above: {e}")
+    _ = io.report(1, "painter: can't save the card, so it's printed above: {e}")
+    return false
   }
 
   if state.last_card is some(card) {
     Console.print("{art.card(card.picture)}Saved as {folder.display()}/{card.name}")
   }
 
-  exit_code
+  true
 }

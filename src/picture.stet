@@ -31,6 +31,13 @@ pub fn Picture.blank(pattern: Pattern) -> Picture {
 
 pub fn Picture.at(self, dot: Dot) -> Paint { @paints[@pattern.home(dot).index()] }
 
+pub fn Picture.is_blank(self) -> Bool {
+  claim result == every dot: Dot { @at(dot) == :wash(:paper) }
+
+  proof grid.every_dot_is_listed()
+  grid.dots.all(dot => @at(dot) == :wash(:paper))
+}
+
 // Inks these dots and all their twins.
 pub fn Picture.draw(edit self, stroke: [Dot]) {
   claim @pattern == old @pattern
