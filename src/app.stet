@@ -57,13 +57,15 @@ pub fn App.new(pace: Pace = usual_pace) -> App { App { drawing: Drawing.new(:flo
 
 // How long after `waiting_since` the light moves on.
 pub fn App.dwell(self) -> Duration {
+  claim result >= @pace and result >= 1s
+
   if @was_just_pressed { @pace + recovery_time } else { @pace }
 }
 
 pub fn App.tick(edit self, now: Duration) {
   // Waiting moves the light, and does nothing else.
   claim self == App { ..old self, light: @light, waiting_since: now, was_just_pressed: false }
-  claim @light.page == old @light.page and @light.mode == old @light.mode
+  claim @light.follows(old @light)
 
   @light.tick()
   @waiting_since = now

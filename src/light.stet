@@ -22,9 +22,17 @@ pub fn Light.lit(self) -> Choice? {
 
 // This is all that the passing of time does.
 pub fn Light.tick(edit self) {
-  claim @page == old @page and @mode == old @mode
+  claim @follows(old self)
 
   if @mode is :cycling { @position = (@position + 1) % @page.choices().size }
+}
+
+// A cycling light goes on to the next choice, or from the last to the first. Any other stays put.
+pub spec fn Light.follows(self, before: Light) -> Bool {
+  next = if before.position == before.page.choices().size - 1 { 0 } else { before.position + 1 }
+  @page == before.page
+    and @mode == before.mode
+    and @position == if @mode is :cycling { next } else { before.position }
 }
 
 // The single key picks what's lit, and always leaves the light cycling. So whatever state a helper

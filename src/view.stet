@@ -22,6 +22,19 @@ pub fn show(edit state: App, folder: Path) {
 
 // A timer with a new name starts afresh, so each choice gets its whole time.
 fn run_light(edit state: App) {
+  // A cycling light always has a timer of its whole time, and moves on when that runs out.
+  claim if old state.light.mode is :cycling { ui.after(_, (old state).dwell()) called }
+  claim if ui.after returned true {
+    state.light.follows(old state.light)
+  } else {
+    state == old state
+  }
+
+  // Waiting never picks, and never ends the piece.
+  claim state.drawing == old state.drawing
+  claim never uses App.choose
+  claim never uses ui.quit
+
   if state.light.mode is :cycling and ui.after("light {state.waiting_since.ms()}", state.dwell()) {
     state.tick(listening_time(state))
   }
