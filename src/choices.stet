@@ -112,7 +112,8 @@ pub proof fn every_choice_can_be_reached(start: Page, choice: Choice) {
   }
 }
 
-spec fn page_with(choice: Choice) -> Page {
+// Returns a page that offers the choice.
+pub fn page_with(choice: Choice) -> Page {
   match choice {
     :stroke(_) | :lift_pen | :undo | :open(:menu) => :draw
     :hop | :paint(_) => :color

@@ -1,4 +1,6 @@
 // What each key does.
+part reach_proof
+
 import extra/term_ui as ui
 import extra/tui { Key }
 import ./app { App }
@@ -71,6 +73,15 @@ fn note_repeat(edit state: App, key: Key, now: Duration) {
 }
 
 fn carry_out(edit state: App, choice: Choice, folder: Path) {
+  // A choice is carried out once, unless its save fails.
+  claim App.choose.calls.size == if cards.save_if_new failed _ { 0 } else { 1 }
+  claim before App.choose(ready, chosen) {
+    chosen == choice and (choice is not :save | :new_sheet or ready.has_nothing_to_lose())
+  }
+
+  claim choice is :save | :new_sheet or cards.save_if_new never called
+  claim (ui.quit called) == (choice is :quit)
+
   if choice is :save | :new_sheet and not save_card(edit state, folder) { return }
   state.choose(choice)
 

@@ -1,0 +1,105 @@
+// The proof that a switch reaches any choice. It plays a painter who only waits and presses,
+// through the same functions that the timer and the keys call.
+part of view
+
+// Whatever a helper did before, six unhurried presses at most pick any choice: two to set the light
+// cycling, three to open pages, and one for the choice. The one exception is a light that was left
+// standing on Save and quit, which the first press picks.
+pub fn a_switch_reaches_any_choice(
+  start: App,
+  switch: Key,
+  times: [Duration; 6],
+  goal: Choice,
+  folder: Path,
+) -> Bool {
+  require switch is :char(' ') | :enter
+  require every i in 1..6 { times[i] - times[i - 1] >= 750ms }
+  require start.light.mode is :cycling or start.light.lit() != :quit
+  proved require is_settled(start, times[0])
+  claim result
+  claim ui.quit never called
+
+  var state = copy start
+  if state.light.mode is not :cycling { press_once(edit state, switch, times[0], folder) }
+  if state.light.mode is not :cycling { press_once(edit state, switch, times[1], folder) }
+
+  // From here on, the way to the choice leaves no mark.
+  drawing = copy state.drawing
+  page = choices.page_with(goal)
+  proof choices.every_choice_can_be_reached(state.light.page, goal)
+  if state.light.page is not :menu { go_to(edit state, :menu, switch, times[2], folder) }
+  if page is :patterns(_) { go_to(edit state, :families, switch, times[3], folder) }
+  if page is not :menu { go_to(edit state, page, switch, times[4], folder) }
+  wait_for(edit state, goal)
+  read_key(edit state, switch, times[5]) == goal and state.drawing == drawing
+}
+
+spec fn is_settled(state: App, now: Duration) -> Bool {
+  state.presses.is_settled(now) and state.last_pick.presses.is_settled(now)
+}
+
+spec fn settles_after(state: App, now: Duration) -> Bool {
+  every later: Duration {
+    if later - now >= 750ms { is_settled(state, later) }
+  }
+}
+
+fn press_once(edit state: App, switch: Key, now: Duration, folder: Path) {
+  require switch is :char(' ') | :enter
+  proved require is_settled(state, now)
+  spec lit = (old state).light.lit()
+  claim settles_after(state, now)
+  claim (ui.quit called) == (lit == :quit)
+  claim if lit is :open(page) {
+    state.light.page == page and state.drawing == old state.drawing
+  }
+
+  claim state.light.mode
+    == if lit == :rest {
+      :off
+    } else if switch is :enter and old state.light.mode is :moved {
+      :still
+    } else {
+      :cycling
+    }
+
+  claim state.light.position == 0
+    or (state.light.page == old state.light.page
+      and state.light.position == old state.light.position)
+
+  if read_key(edit state, switch, now) is some(choice) { carry_out(edit state, choice, folder) }
+}
+
+fn go_to(edit state: App, page: Page, switch: Key, now: Duration, folder: Path) {
+  require switch is :char(' ') | :enter
+  proved require is_settled(state, now)
+  proved require state.light.mode is :cycling, state.light.page.choices().has(:open(page))
+  claim state.light.page == page and state.light.mode is :cycling
+  claim state.drawing == old state.drawing and settles_after(state, now)
+  claim ui.quit never called
+
+  wait_for(edit state, :open(page))
+  press_once(edit state, switch, now, folder)
+}
+
+// Watches the light for less than one round, until it's on the choice.
+fn wait_for(edit state: App, choice: Choice) {
+  proved require state.light.mode is :cycling, state.light.page.choices().has(choice)
+  claim never panics
+  claim state.light.lit() == choice and state.light.mode is :cycling
+  claim state.drawing == old state.drawing
+  claim state.presses == old state.presses and state.last_pick == old state.last_pick
+
+  offered = state.light.page.choices()
+  spec first = state.light.position
+  spec wanted = offered.find(choice) else 0
+  for ticks in 0..offered.size - 1 {
+    invariant state.light.mode is :cycling and state.light.page == old state.light.page
+    invariant state.light.position == first + ticks
+      or state.light.position == first + ticks - offered.size
+    invariant ticks <= wanted - first + if wanted < first { offered.size } else { 0 }
+
+    if state.light.lit() == choice { break }
+    state.tick(state.waiting_since + state.dwell())
+  }
+}
