@@ -42,6 +42,14 @@ fn card_after(directions: [grid.Direction]) -> Text {
   art.card(state.drawing.picture())
 }
 
+test "the light keeps the pace that was asked for" {
+  run_as_written()
+  (press, direction) = each((5900ms, grid.Direction.up), (6100ms, grid.Direction.up_right))
+  Env.arguments = ["--pace", "5s"]
+  Stdin.after(press, " fq")
+  expect main() == 0 and Fs.files["cards/card-001.txt"] == card_after([direction])
+}
+
 test "quitting saves the card, shows it and puts the terminal back" {
   run_as_written()  // If the keys were lost, the program would rightly keep running.
   Env.arguments = ["ward"]

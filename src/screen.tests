@@ -1,0 +1,116 @@
+// The claims end at the picture, so these tests read the screen's cells back as dots.
+import ./grid { Dot }
+
+// Returns the color that the screen shows at each dot, in reading order. The picture starts in the
+// top left corner, since the window is only just large enough for it.
+fn colors_shown(state: App, scale: Int = 1) -> List<tui.Color> {
+  var frame = Frame.new(if scale == 1 { (78, 24) } else { (123, 46) })
+  draw(edit frame, state)
+  var pixels = List<List<tui.Color>>()
+  for runs in frame.runs() {
+    var top = List<tui.Color>(), bottom = List<tui.Color>()
+    for run in runs {
+      for glyph in run.text.chars {
+        top.push(if glyph is '█' | '▀' { run.style.color } else { run.style.background })
+        bottom.push(if glyph is '█' | '▄' { run.style.color } else { run.style.background })
+      }
+    }
+
+    pixels.append([top, bottom])
+  }
+
+  grid.dots.map(dot => pixels[(dot.y + 22) * scale][(dot.x + 22) * scale])
+}
+
+fn colors_of(sheet: Picture) -> List<tui.Color> {
+  grid.dots.map(dot => {
+    tui.Color.numbered(if sheet.at(dot) is :wash(color) { art.shade(color) } else { 60 })
+  })
+}
+
+// Two kinds of triangle, one of them gold, and the background.
+fn star(pattern: Pattern) -> App {
+  var state = App.new()
+  for direction in [
+    Direction.right,
+    :right,
+    :down,
+    :down,
+    :up_left,
+    :up_left,
+    :down_right,
+    :up_right,
+  ] {
+    state.choose(:stroke(direction))
+  }
+
+  for choice in [Choice.open(:color), :paint(:gold), :switch_to(pattern)] { state.choose(choice) }
+  state
+}
+
+fn App.light_up(edit self, choice: Choice) {
+  while @light.lit() != choice { @light.step(is_forward: true) }
+}
+
+fn App.picture_after(self, choice: Choice) -> Picture {
+  var after = copy self
+  after.choose(choice)
+  after.drawing.picture()
+}
+
+test "the screen shows every dot in its place and color, at either size" (pattern: Pattern) {
+  var state = star(pattern)
+  state.choose(:open(:menu))
+  expect colors_shown(state, each(1, 2)) == colors_of(state.drawing.picture())
+}
+
+test "a color or a pattern that's lit shows just what picking it gives" (
+  pattern: Pattern,
+  hops: Hops,
+) {
+  (page, choice) = each(
+    (choices.Page.color, Choice.paint(:teal)),
+    (choices.Page.patterns(:border), Choice.switch_to(:vine)),
+  )
+
+  var state = star(pattern)
+  state.choose(:open(page))
+  for _ in 0..hops { state.choose(:hop) }
+  state.light_up(choice)
+  expect colors_shown(state) == colors_of(state.picture_after(choice))
+}
+
+type Hops = Int where 0 <= it <= 3
+
+test "the shape that glows is the one that a color would fill" (pattern: Pattern, hops: Hops) {
+  var state = star(pattern)
+  state.choose(:open(:color))
+  for _ in 0..hops { state.choose(:hop) }
+  shown = colors_shown(state)
+  (now, filled) =
+    (colors_of(state.drawing.picture()), colors_of(state.picture_after(:paint(:teal))))
+  for i, dot in grid.dots {
+    if filled[i] == now[i] {
+      expect shown[i] == now[i]
+    } else if (dot.x + dot.y) % 2 == 0 or now[i] == :numbered(art.shade(:paper)) {
+      expect shown[i] != now[i]
+    }
+  }
+}
+
+test "a stroke that's lit shows at each dot that it would ink, and at no other" (
+  pattern: Pattern,
+  direction: Direction,
+) {
+  var state = App.new()
+  for choice in [Choice.switch_to(pattern), :lift_pen, :stroke(:right), :lift_pen] {
+    state.choose(choice)
+  }
+
+  state.light_up(:stroke(direction))
+  shown = colors_shown(state)
+  inked = state.picture_after(:stroke(direction))
+  for i, dot in grid.dots {
+    expect (shown[i] != :numbered(art.shade(:paper))) == (inked.at(dot) is :ink)
+  }
+}
