@@ -268,7 +268,6 @@ fn App.hop(edit self) {
     picture.joined_both_ways(sheet, spot, from)
   }
 
-  prove spots.any(spot => homes.has(spot))
   position = spots.find_where(spot => homes.has(spot)) else panic("every shape has a spot")
   prove every i, spot in spots {
     if sheet.are_joined(spot, from) { i == position }

@@ -52,7 +52,6 @@ pub fn hops_visit_every_shape(start: App) -> List<Dot> {
 
     state.choose(:hop)
     visited.push(state.spot() else break)
-    proof picture.joined_to_itself(sheet, visited[hops])
   }
 
   prove every i, spot in spots {

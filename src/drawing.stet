@@ -48,6 +48,8 @@ proof fn last_mark_goes_on_top(before: Drawing, after: Drawing, mark: Mark) {
   }
 
   if before.picture() returns was and after.picture() returns now {
+    // The two pictures are painted alike, up to the new mark.
+    prove every i, earlier in before.marks { after.marks[i] == earlier }
     prove every n in 0..before.marks.size + 1 {
       Drawing.picture.given(after).after(n).sheet == Drawing.picture.given(before).after(n).sheet
     }
@@ -78,9 +80,7 @@ pub fn Drawing.switch_to(edit self, pattern: Pattern) {
 pub fn Drawing.pen(self) -> Dot {
   claim result == pen_after(@marks)
 
-  for at, mark in reverse @marks {
-    invariant pen_after(@marks[..at]) == pen_after(@marks)
-
+  for mark in reverse @marks {
     if mark is :line(stroke) | :travel(stroke) { return stroke[stroke.size - 1] }
   }
 
@@ -108,6 +108,7 @@ pub fn Drawing.picture(self) -> Picture {
 
   var sheet = Picture.blank(@pattern)
   for mark in @marks {
+    // A line only divides shapes, and a color fills whole ones.
     invariant sheet.is_even()
 
     match mark {

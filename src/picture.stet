@@ -84,15 +84,20 @@ pub fn Picture.shape_at(self, spot: Dot) -> List<Dot> {
 
   claim every dot: Dot { result.has(@pattern.home(dot)) == @are_joined(spot, dot) }
 
-  proof joined_to_itself(self, spot)
   var homes = List<Dot>(), is_seen = [false; grid.dot_count], waiting: List<Dot> = [spot]
   while waiting.pop() is some(dot) {
     decreases waiting.size + 4 * is_seen.count(seen => not seen)
+
+    // Each home is found once, so the lists stay small.
     invariant waiting.size + 4 * is_seen.count(seen => not seen) <= 1 + 4 * grid.dot_count
     invariant homes.size + is_seen.count(seen => not seen) <= grid.dot_count
     invariant every home: Dot { is_seen[home.index()] == homes.has(home) }
+
+    // The search never leaves the shape.
     invariant every home in homes { @pattern.home(home) == home and @are_joined(spot, home) }
     invariant every next in waiting { @at(next) is :ink or @are_joined(spot, next) }
+
+    // It misses nothing, since whatever is beside a home that it found is found too, or waiting.
     invariant @is_covered(homes, spot) or waiting.has(spot)
     invariant every home in homes {
       every next: Dot {
@@ -135,9 +140,7 @@ pub fn Picture.spots(self) -> List<Dot> {
   }
 
   var shapes = @shapes()
-  spec found = shapes
   shapes.sort_by(outer_reach)
-  proof shapes_in_any_order(self, found, shapes)
   spots = shapes.map(homes => @clearest(homes))
   proof one_spot_each(self, shapes, spots)
   spots

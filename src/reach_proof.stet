@@ -94,7 +94,6 @@ fn wait_for(edit state: App, choice: Choice) {
   spec first = state.light.position
   spec wanted = offered.find(choice) else 0
   for ticks in 0..offered.size - 1 {
-    invariant state.light.mode is :cycling and state.light.page == old state.light.page
     invariant state.light.position == first + ticks
       or state.light.position == first + ticks - offered.size
     invariant ticks <= wanted - first + if wanted < first { offered.size } else { 0 }

@@ -31,9 +31,6 @@ proof fn moves_by_homes(picture: Picture, from: Dot, to: Dot) {
 
 pub proof fn joined_to_itself(picture: Picture, dot: Dot) {
   claim picture.are_joined(dot, dot) == (picture.at(dot) is not :ink)
-
-  joined_dots_are_clear(picture, dot, dot)
-  way_joins(picture, dot, dot, Way { moves: 0 })
 }
 
 proof fn way_joins(picture: Picture, from: Dot, to: Dot, way: Way) {
@@ -97,10 +94,7 @@ proof fn joined_to_home(picture: Picture, from: Dot, to: Dot) {
   claim picture.are_joined(from, home) == picture.are_joined(from, to)
 
   home_is_its_own(picture.pattern, to)
-  joined_dots_are_clear(picture, from, to)
-  joined_dots_are_clear(picture, from, home)
   if picture.are_joined(from, to) { joined_one_further(picture, from, to, home) }
-  if picture.are_joined(from, home) { joined_one_further(picture, from, home, to) }
 }
 
 // Whether a search that has found `homes` has no need to visit this dot.
@@ -108,6 +102,7 @@ spec fn Picture.is_covered(self, homes: [Dot], dot: Dot) -> Bool {
   @at(dot) is :ink or homes.has(@pattern.home(dot))
 }
 
+// Whether a search that has found `homes` has nowhere left to go.
 spec fn Picture.is_closed(self, homes: [Dot]) -> Bool {
   every home in homes {
     every next: Dot {
@@ -116,6 +111,7 @@ spec fn Picture.is_closed(self, homes: [Dot]) -> Bool {
   }
 }
 
+// A search that stayed in the shape, and has nowhere left to go, has found all of it.
 proof fn search_is_exact(picture: Picture, spot: Dot, homes: [Dot]) {
   require every home in homes { picture.are_joined(spot, home) }
   require picture.is_covered(homes, spot), picture.is_closed(homes)
@@ -160,12 +156,6 @@ pub proof fn joined_both_ways(picture: Picture, a: Dot, b: Dot) {
   } by {
     way_back(picture, a, b, way.moves)
   }
-
-  prove every way: Way {
-    if picture.leads(b, a, way.moves) { picture.are_joined(a, b) }
-  } by {
-    way_back(picture, b, a, way.moves)
-  }
 }
 
 proof fn way_back(picture: Picture, from: Dot, to: Dot, moves: Int) {
@@ -182,7 +172,6 @@ proof fn way_back(picture: Picture, from: Dot, to: Dot, moves: Int) {
     } by {
       way_back(picture, from, last, moves - 1)
       moves_by_homes(picture, last, to)
-      joined_dots_are_clear(picture, last, from)
       joined_one_further(picture, to, to, last)
       joined_through(picture, to, last, from)
     }
@@ -237,6 +226,7 @@ spec fn are_apart(shapes: [List<Dot>]) -> Bool {
   }
 }
 
+// Whether these are all the shapes, each listed once.
 spec fn Picture.is_divided_into(self, shapes: [List<Dot>]) -> Bool {
   (every homes in shapes { @is_shape(homes) }) and are_apart(shapes) and every dot: Dot {
     @at(dot) is :ink or any homes in shapes { homes.has(@pattern.home(dot)) }
@@ -252,13 +242,6 @@ proof fn found_a_shape(picture: Picture, spot: Dot, homes: [Dot]) {
 
   claim picture.is_shape(homes) and homes.has(picture.pattern.home(spot))
 
-  joined_to_itself(picture, spot)
-  prove every home in homes {
-    picture.at(home) is not :ink and picture.are_joined(spot, home)
-  } by {
-    joined_dots_are_clear(picture, spot, home)
-  }
-
   prove every home in homes {
     every dot: Dot {
       picture.are_joined(home, dot) == picture.are_joined(spot, dot)
@@ -273,7 +256,6 @@ pub proof fn same_shape(picture: Picture, a: Dot, b: Dot) {
   claim every dot: Dot { picture.are_joined(a, dot) == picture.are_joined(b, dot) } by {
     joined_both_ways(picture, a, b)
     joined_through(picture, a, b, dot)
-    joined_through(picture, b, a, dot)
   }
 }
 
@@ -281,11 +263,6 @@ proof fn new_shape_is_apart(picture: Picture, shapes: [List<Dot>], new: [Dot], h
   require picture.is_shape(new), new.has(home)
   require every homes in shapes { picture.is_shape(homes) and not homes.has(home) }
   claim every homes in shapes { share_no_dot(homes, new) and share_no_dot(new, homes) }
-}
-
-proof fn shapes_in_any_order(picture: Picture, shapes: [List<Dot>], sorted: [List<Dot>]) {
-  require picture.is_divided_into(shapes), is_permutation(sorted, shapes)
-  claim picture.is_divided_into(sorted)
 }
 
 proof fn one_spot_each(picture: Picture, shapes: [List<Dot>], spots: [Dot]) {

@@ -128,7 +128,6 @@ pub proof fn home_is_a_twin(pattern: Pattern, dot: Dot) {
   claim are_twins(pattern, dot, pattern.home(dot))
 
   turned_is_a_twin(pattern, dot)
-  turned_is_a_twin(pattern, reflect(pattern.mirror, dot))
   mirror_makes_twins(pattern, dot, pattern.home(dot))
 }
 
@@ -137,8 +136,6 @@ proof fn turned_is_a_twin(pattern: Pattern, dot: Dot) {
 
   slid_is_a_twin(pattern.slides, dot)
   slid_is_a_twin(pattern.slides, half_turn(dot))
-  slid_is_a_twin(pattern.slides, quarter_turn(dot))
-  slid_is_a_twin(pattern.slides, half_turn(quarter_turn(dot)))
 }
 
 proof fn slid_is_a_twin(slides: Slides, dot: Dot) {
@@ -157,9 +154,7 @@ proof fn home_is_inside(pattern: Pattern, dot: Dot) { claim is_inside(pattern, p
 proof fn twins_have_like_neighbors(pattern: Pattern, dot: Dot, neighbor: Dot, twin: Dot) {
   require grid.are_beside(dot, neighbor), are_twins(pattern, dot, twin), is_inside(pattern, twin)
   claim (twin.step(:up) is some(next) and are_twins(pattern, neighbor, next))
-      or (twin.step(:right) is some(next) and are_twins(pattern, neighbor, next))
-      or (twin.step(:down) is some(next) and are_twins(pattern, neighbor, next))
-      or (twin.step(:left) is some(next) and are_twins(pattern, neighbor, next)) by {
-    cases pattern
-  }
+    or (twin.step(:right) is some(next) and are_twins(pattern, neighbor, next))
+    or (twin.step(:down) is some(next) and are_twins(pattern, neighbor, next))
+    or (twin.step(:left) is some(next) and are_twins(pattern, neighbor, next))
 }
