@@ -50,6 +50,9 @@ fn handle_keys(edit state: App, folder: Path, has_room: Bool) {
   ui.intercept_keys(event => {
     :key(key, mods) = event else return false
 
+    // Some terminals send a line feed after each Enter, and that arrives as Ctrl-J.
+    if key is :char('j') and mods is :ctrl and state.last_pick.key == :enter { return true }
+
     // With Ctrl or Alt it isn't ours, but it's still another key.
     if mods is not :plain | :shift {
       state.last_pick = LastPick.new()

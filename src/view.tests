@@ -218,6 +218,12 @@ test "a held Enter picks once from a light that was moved by hand, and leaves it
   expect desk.text().contains("> → Right")
 }
 
+test "a held Enter picks once on a terminal that sends CR LF for it" {
+  var desk = after_typing(each("", "\t"))
+  desk.hold("\r\n")
+  expect desk.state.drawing.marks.size == 1
+}
+
 test "a held key picks nothing on the page that it opened" {
   var desk = after_typing("p\t")
   desk.hold("\r")
