@@ -1,0 +1,57 @@
+// These tests run the real main in a scene, where a signal that isn't caught really ends it.
+import tasks
+import server/scenarios { HostProcess, becomes_true, main_host, read_file, start_command }
+import ./app { App }
+import ./art
+import ./main
+
+// Draws one stroke, and then plays `ending` on a disk whose first write stalls.
+fn with_slow_disk(stall_ms: Int, ending: fn(HostProcess)) {
+  simulate(replay: "slow(Disk.write_at, 1, {stall_ms}ms)", () => {
+    scenarios.run(main.main, autostart: false, () => ending(start_and_draw()))
+  })
+}
+
+fn start_and_draw() -> HostProcess {
+  painter = start_command("", has_terminal: true)
+  expect becomes_true(1s, () => painter.terminal_output().contains("Lift the pen"))
+  painter.type_text("6")
+  _ = tasks.sleep(1s)
+  painter
+}
+
+fn card() -> Text {
+  var state = App.new()
+  state.choose(:stroke(:right))
+  art.card(state.drawing.picture())
+}
+
+test "a held Ctrl-C saves the picture" with scenarios {
+  with_slow_disk(1000, painter => {
+    painter.type_text("\x03")
+    _ = tasks.sleep(500ms)
+    painter.signal(:int)  // The terminal is back in its usual mode, so this is what a repeat sends.
+    expect painter.wait_for_exit(1m) == 130
+    expect read_file("cards/card-001.txt") == card()
+  })
+}
+
+test "closing the window just after quitting saves the picture" with scenarios {
+  with_slow_disk(1000, painter => {
+    painter.type_text("fq")
+    _ = tasks.sleep(500ms)
+    painter.signal(:hup)
+    expect painter.wait_for_exit(1m) is not none
+    expect read_file("cards/card-001.txt") == card()
+  })
+}
+
+test "a card that can only be printed gives exit code 1, even after a signal" with scenarios {
+  scenarios.run(main.main, autostart: false, () => {
+    painter = start_and_draw()
+    main_host().edit_disk(disk => { disk.free_bytes = 0 })
+    painter.signal(:term)
+    expect painter.wait_for_exit(1m) == 1
+    expect painter.terminal_output().replace("\r\n", "\n").contains(card())
+  })
+}
