@@ -1,5 +1,6 @@
 // These tests run the real main in a scene, where a signal that isn't caught really ends it.
 import tasks
+import unix
 import server/scenarios { HostProcess, becomes_true, main_host, read_file, start_command }
 import ./app { App }
 import ./art
@@ -53,5 +54,27 @@ test "a card that can only be printed gives exit code 1, even after a signal" wi
     painter.signal(:term)
     expect painter.wait_for_exit(1m) == 1
     expect painter.terminal_output().replace("\r\n", "\n").contains(card())
+  })
+}
+
+type StallMs = Int where 1 <= it <= 10_000
+type GapMs = Int where 0 <= it <= 1000
+type Stop = unix.SignalKind where it is :int | :term | :hup | :quit
+
+test "however the table closes, and whatever signals follow, the picture is saved" (
+  first: Stop,
+  stall: StallMs,
+  later: [(GapMs, Stop); 3],
+) with scenarios {
+  keys = each("fq", "\x03", "")
+  with_slow_disk(stall, painter => {
+    if keys == "" { painter.signal(first) } else { painter.type_text(keys) }
+    for (gap, stop) in later {
+      _ = tasks.sleep(Duration.from_ms(gap))
+      painter.signal(stop)
+    }
+
+    expect painter.wait_for_exit(1m) is not none
+    expect read_file("cards/card-001.txt") == card()
   })
 }

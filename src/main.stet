@@ -52,6 +52,9 @@ fn main() -> u8 {
   claim after run_on_screen failed _ { keep_picture called }
   claim if keep_picture returned false { result == 1 }
 
+  // This call starts a countdown, and its signal takes the place of the exit code.
+  claim before Signals.exit_with_signal(_) { keep_picture returned true }
+
   options = cli.read<Options>("painter") catch e { return cli.report(e) }
   folder: Path = if options.folder is some(named) { named.path() } else { "cards" }
 
