@@ -30,5 +30,6 @@
 - A shortcut or a rest puts the light out. The next press only brings it back.
 - A card takes the lowest free number in its folder. A blank picture makes no card, and nor does the one that was last saved.
 - If a card can't be saved, starting afresh is refused. At the end, the card is printed instead and the exit code is 1. Ctrl-C exits with 130.
-- A kill or a power cut loses whatever wasn't yet saved as a card.
+- Ctrl-C and the signals that ask a program to stop wait for the last save, however long it takes. But after a signal, the screen has only a minute to close.
+- A forced kill or a power cut loses whatever wasn't yet saved as a card.
 - While the window is too small, the light waits and only Ctrl-C, Ctrl-Z and Ctrl-L work. A key that's held through that is still one press.

@@ -4,7 +4,9 @@
 import cli
 import io
 import screen_io { ScreenIo }
+import sockets
 import terminal
+import unix { SignalKind }
 import extra/term_ui as ui
 import ./app { App, Pace }
 import ./art
@@ -25,12 +27,12 @@ data Options {
 
 Options is cli.Cli { folder as "FOLDER", pace as "--pace TIME" }
 
-// How long the program has to finish after a signal such as SIGTERM.
-const time_to_stop = 5s
+// How long the table has to close after a signal such as SIGTERM. It may be in a slow save.
+const time_to_stop = 1m
 
 // Takes over the terminal, runs the view until it ends, and then puts the terminal back.
-// Returns the exit code.
-fn run_on_screen(edit state: App, folder: Path) -> u8 {
+// Returns the exit code, and the signal that stopped it, if one did.
+fn run_on_screen(edit state: App, folder: Path) -> (u8, SignalKind?) {
   options = ui.Options { uses_mouse: false }
   (ending, received) = terminal.full_screen(time_to_stop, screen => with ScreenIo = screen.io() {
     ui.run(edit state, options, (edit draft, edit provider) => with ui.View = edit provider {
@@ -38,11 +40,9 @@ fn run_on_screen(edit state: App, folder: Path) -> u8 {
     })
   })
 
-  // If a signal stopped the program, it exits by that signal once main has returned.
-  if received is some(signal) { Signals.exit_with_signal(signal) }
   match ending {
-    :quit => 0
-    :interrupted => 130  // as a shell reports Ctrl-C
+    :quit => (0, received)
+    :interrupted => (130, received)  // as a shell reports Ctrl-C
   }
 }
 
@@ -61,12 +61,18 @@ fn main() -> u8 {
   // It's kinder to find a bad folder now than after the painter has spent their strength.
   io.make_folders(folder) catch e { return io.report(1, "painter: can't keep cards there: {e}") }
 
-  var state = App.new(options.pace)
-  exit_code = run_on_screen(edit state, folder) catch e {
-    io.report(1, "painter: can't use the terminal: {e}")
-  }
+  // Once the terminal is put back, a Ctrl-C that's still held is a signal. The screen takes these
+  // while it's open, and after that they're left unread, so that none can cut the last save short.
+  sockets.receive_signals([:int, :term, :hup, :quit], _ => {
+    var state = App.new(options.pace)
+    (exit_code, received) = run_on_screen(edit state, folder) catch e {
+      (io.report(1, "painter: can't use the terminal: {e}"), none)
+    }
 
-  if keep_picture(edit state, folder) { exit_code } else { 1 }
+    if not keep_picture(edit state, folder) { return 1 }
+    if received is some(signal) { Signals.exit_with_signal(signal) }
+    exit_code
+  })
 }
 
 // Saves the picture and shows its card. Returns false if it could only be printed.
