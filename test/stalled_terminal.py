@@ -50,3 +50,15 @@ os.kill(painter.pid, signal.SIGTERM)
 time.sleep(7)
 painter.resume()
 assert painter.card() == one_stroke
+
+# A key that's held while the screen lags is still one press.
+painter = Painter("held")
+painter.stall()
+painter.type_and_wait("3")
+for repeat in range(60):
+    if repeat == 40:
+        painter.resume()
+    time.sleep(0.03)
+    painter.type_and_wait("3")
+painter.type_and_wait("fq")
+assert painter.card() == one_stroke
