@@ -1,6 +1,7 @@
 // These tests run the real main on a fake terminal. Time is simulated, so waiting takes no time.
 import sockets { FakeSignals }
 import system { FakeDisk, FakeEnv, FakeLog, FakeStdin, FakeStdout }
+import tasks
 import unix { FakeTerminal }
 import ./grid
 
@@ -81,6 +82,36 @@ test "a key that's held through a slow save picks once" (stall: StallMs) {
 
   // A stroke on the new sheet would have made a second card.
   expect Fs.files.keys() == ["cards/card-001.txt"]
+}
+
+type Redraw = Int where 0 <= it <= 3
+
+// A terminal that's slow to take one redraw.
+type LaggingOutput { slow_redraw: Int, stall: Duration }
+
+LaggingOutput is Stdout {
+  forward write, flush
+
+  fn write_unbuffered(self, data: [u8], more_ms: Int) -> Stdout.write_unbuffered {
+    if Stdout.write_unbuffered.calls.size == @slow_redraw { _ = tasks.sleep(@stall) }
+    Stdout.write_unbuffered(data, more_ms)
+  }
+}
+
+test "a key that's held picks once, whichever redraw lags and for however long" (
+  redraw: Redraw,
+  stall: StallMs,
+) {
+  run_as_written()
+  (key, direction) = each(("6", grid.Direction.right), (" ", grid.Direction.up))
+  Stdin.after(1s, key)
+  for repeat in 0..stall / 200 + 3 { Stdin.after(1500ms + 200ms * repeat, key) }
+  Stdin.after(20s, "\x03")
+  with Stdout = LaggingOutput { slow_redraw: redraw, stall: Duration.from_ms(stall) } {
+    expect main() == 130
+  }
+
+  expect Fs.files["cards/card-001.txt"] == card_after([direction])
 }
 
 test "a card that can't be saved is printed" {
