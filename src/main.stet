@@ -11,6 +11,7 @@ import extra/term_ui as ui
 import ./app { App, Pace }
 import ./art
 import ./cards
+import ./lag { Lag }
 import ./view
 
 // Nothing can replace or remove a card.
@@ -34,10 +35,12 @@ const time_to_stop = 1m
 // Returns the exit code, and the signal that stopped it, if one did.
 fn run_on_screen(edit state: App, folder: Path) -> (u8, SignalKind?) {
   options = ui.Options { uses_mouse: false }
-  (ending, received) = terminal.full_screen(time_to_stop, screen => with ScreenIo = screen.io() {
-    ui.run(edit state, options, (edit draft, edit provider) => with ui.View = edit provider {
-      view.show(edit draft, folder)
-    })
+  (ending, received) = terminal.full_screen(time_to_stop, screen => {
+    with Lag = lag.Total.new(), ScreenIo = screen.io(), ScreenIo = lag.TimedScreen {} {
+      ui.run(edit state, options, (edit draft, edit provider) => with ui.View = edit provider {
+        view.show(edit draft, folder, Lag.total())
+      })
+    }
   })
 
   match ending {

@@ -8,7 +8,7 @@ const settling_time = 750ms
 // Once it has started, a held key repeats faster than this.
 const repeat_gap = 250ms
 
-// Times are measured from the start of the program, leaving out its saves.
+// Times are measured from the start of the program, leaving out its saves and redraws.
 pub type Presses { last_counted: Duration? = none, last_heard: Duration? = none }
 
 pub fn Presses.new() -> Presses { Presses {} }

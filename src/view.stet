@@ -11,19 +11,20 @@ import ./presses { LastPick }
 import ./screen
 
 // This runs again after every key or timer, so it changes the state only inside a handler.
-pub fn show(edit state: App, folder: Path) {
+// `lag` is the time that the terminal has spent taking redraws so far.
+pub fn show(edit state: App, folder: Path, lag: Duration) {
   ui.with_size((columns, rows) => {
     // Nobody should draw on a picture that they can't see.
     has_room = screen.has_room(columns, rows)
-    handle_keys(edit state, folder, has_room)
-    if has_room { run_light(edit state) }
+    handle_keys(edit state, folder, has_room, lag)
+    if has_room { run_light(edit state, lag) }
 
     ui.canvas((edit frame) => screen.draw(edit frame, state))
   })
 }
 
 // A timer with a new name starts afresh, so each choice gets its whole time.
-fn run_light(edit state: App) {
+fn run_light(edit state: App, lag: Duration) {
   // A cycling light always has a timer of its whole time, and moves on when that runs out.
   claim if old state.light.mode is :cycling { ui.after(_, (old state).dwell()) called }
   claim if ui.after returned true {
@@ -37,16 +38,20 @@ fn run_light(edit state: App) {
   claim never uses App.choose
   claim never uses ui.quit
 
-  if state.light.mode is :cycling and ui.after("light {state.waiting_since.ms()}", state.dwell()) {
-    state.tick(listening_time(state))
+  timer = "light {state.light.position} since {state.waiting_since.ms()}"
+  if state.light.mode is :cycling and ui.after(timer, state.dwell()) {
+    state.tick(listening_time(state, lag))
   }
 }
 
-// This clock stops during a save. No keys are read then, so a held key would seem to have paused.
-fn listening_time(state: App) -> Duration { ui.elapsed() - state.time_spent_saving }
+// This clock stops during a save or a redraw. No keys are read then, so a held key would seem to
+// have paused.
+fn listening_time(state: App, lag: Duration) -> Duration {
+  ui.elapsed() - state.time_spent_saving - lag
+}
 
-fn handle_keys(edit state: App, folder: Path, has_room: Bool) {
-  now = listening_time(state)
+fn handle_keys(edit state: App, folder: Path, has_room: Bool, lag: Duration) {
+  now = listening_time(state, lag)
   ui.intercept_keys(event => {
     :key(key, mods) = event else return false
 
