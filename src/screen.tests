@@ -114,3 +114,41 @@ test "a stroke that's lit shows at each dot that it would ink, and at no other" 
     expect (shown[i] != :numbered(art.shade(:paper))) == (inked.at(dot) is :ink)
   }
 }
+
+// Whether any dot looks unlike the plain picture. White on bare paper doesn't count.
+fn has_visible_glow(state: App) -> Bool {
+  (shown, unlit) = (colors_shown(state), colors_of(state.drawing.picture()))
+  (white, paper) = (tui.Color.numbered(231), tui.Color.numbered(art.shade(:paper)))
+  for i, color in shown {
+    if color != unlit[i] and (color, unlit[i]) != (white, paper) { return true }
+  }
+
+  false
+}
+
+fn after(chosen: [Choice]) -> App {
+  var state = App.new()
+  for choice in chosen { state.choose(choice) }
+  state
+}
+
+test "a colored shape of one dot glows" {
+  var state = after([:stroke(:right), :stroke(:up_left), :stroke(:down), :stroke(:down_right)])
+  for choice in [Choice.open(:color), :paint(:rose), :hop, :hop] { state.choose(choice) }
+  expect state.spot() is some(spot) and state.drawing.picture().shape_at(spot).size == 1
+  expect has_visible_glow(state)
+}
+
+test "a bare shape of one dot glows" {
+  state = after([
+    :change_length,
+    :change_length,
+    :stroke(:right),
+    :stroke(:down),
+    :switch_to(:pinwheel),
+    :stroke(:left),
+    :open(:color),
+  ])
+  expect state.spot() is some(spot) and state.drawing.picture().shape_at(spot).size == 1
+  expect has_visible_glow(state)
+}
