@@ -152,3 +152,18 @@ test "a bare shape of one dot glows" {
   expect state.spot() is some(spot) and state.drawing.picture().shape_at(spot).size == 1
   expect has_visible_glow(state)
 }
+
+test "every shape glows when it's chosen, bare or colored" (
+  pattern: Pattern,
+  directions: [Direction; 6],
+  is_short: Bool,
+) {
+  lengths: List<Choice> = if is_short { [:change_length, :change_length] } else { [] }
+  strokes = directions.map(direction => Choice.stroke(direction))
+  var state = after([Choice.switch_to(pattern)] + lengths + strokes + [:open(:color)])
+  for _ in 0..2 * state.drawing.picture().spots().size {
+    expect has_visible_glow(state)
+    state.choose(:paint(:gold))
+    state.choose(:hop)
+  }
+}
