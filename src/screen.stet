@@ -69,11 +69,15 @@ fn mark_shape(edit shown: Accents, state: App, sheet: Picture) {
   homes = Set.of(sheet.shape_at(state.spot() else return))
   for dot in grid.dots {
     if not homes.has(sheet.pattern.home(dot)) { continue }
+
+    // A shape of one dot has no room for checks, so it gets the shade that shows on it.
+    is_bare = sheet.at(dot) == :wash(:paper)
+    is_white = if homes.size == 1 { not is_bare } else { (dot.x + dot.y) % 2 == 0 }
     if state.light.lit() is :paint(color) {
       shown[dot] = :wash(art.shade(color))
-    } else if state.is_glowing and (dot.x + dot.y) % 2 == 0 {
+    } else if state.is_glowing and is_white {
       shown[dot] = glow
-    } else if state.is_glowing and sheet.at(dot) == :wash(:paper) {
+    } else if state.is_glowing and is_bare {
       shown[dot] = bare_glow
     }
   }
