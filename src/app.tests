@@ -1,4 +1,5 @@
 import ./grid { Dot }
+import ./symmetry
 
 fn after(chosen: [Choice]) -> App {
   var app = App.new()
@@ -118,4 +119,22 @@ test "every shape is one color, whatever was drawn, undone or switched" (chosen:
       expect sheet.at(dot) is :ink or sheet.at(next) is :ink or sheet.at(dot) == sheet.at(next)
     }
   }
+}
+
+test "coloring starts at the shape around the center, in a staggered wallpaper too" {
+  pattern = each(symmetry.Pattern.tiles, :trellis, :scales)
+  app = after([
+    :switch_to(pattern),
+    :change_length,
+    :change_length,
+    :lift_pen,
+    :stroke(:up),
+    :lift_pen,
+    :stroke(:down_right),
+    :stroke(:down_left),
+    :open(:color),
+    :paint(:rose),
+  ])
+
+  expect color_at(app, 0, 0) == :rose and color_at(app, 4, 2) == :paper
 }
