@@ -122,3 +122,18 @@ test "every shape has exactly one spot, in every pattern" {
 
   expect grid.dots.all(dot => picture.at(dot) != :wash(:paper))
 }
+
+type Radius = Int where 1 <= it <= 12
+
+test "the shapes that a disk at the center would hide come before all the others" (
+  strokes: [(Dot, Direction); 4],
+  radius: Radius,
+) {
+  var picture = Picture.blank(each(Pattern.all))
+  for (from, direction) in strokes { picture.draw(from.stroke(direction, 24)) }
+  var covered = copy picture
+  covered.draw(grid.dots.filter(dot => dot.distance_squared() <= radius * radius))
+  shows =
+    picture.spots().map(spot => picture.shape_at(spot).any(dot => covered.at(dot) is not :ink))
+  expect shows.is_sorted()
+}
