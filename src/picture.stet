@@ -140,7 +140,8 @@ pub fn Picture.spots(self) -> List<Dot> {
   }
 
   var shapes = @shapes()
-  shapes.sort_by(outer_reach)
+  nearest = nearest_twins(@pattern)
+  shapes.sort_by(homes => outer_reach(homes, nearest))
   spots = shapes.map(homes => @clearest(homes))
   proof one_spot_each(self, shapes, spots)
   spots
@@ -174,8 +175,20 @@ fn Picture.shapes(self) -> List<List<Dot>> {
   shapes
 }
 
-fn outer_reach(homes: List<Dot>) -> Int {
-  homes.map(home => home.distance_squared()).max() else panic("a shape has dots")
+// For each home, the squared distance from the center to its nearest twin. After a glide or a
+// staggered slide, that can be much nearer than the home itself.
+fn nearest_twins(pattern: Pattern) -> [Int; grid.dot_count] {
+  var nearest = [Int.max_value(); grid.dot_count]
+  for dot in grid.dots {
+    edit distance = nearest[pattern.home(dot).index()]
+    distance = min(distance, dot.distance_squared())
+  }
+
+  nearest
+}
+
+fn outer_reach(homes: [Dot], nearest: [Int; grid.dot_count]) -> Int {
+  homes.map(home => nearest[home.index()]).max() else panic("a shape has dots")
 }
 
 // A spot that's clear of the lines is easy to see, and likely to be in a shape in other patterns.
