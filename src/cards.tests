@@ -36,3 +36,11 @@ test "a card that's called saved is whole, whatever the disk does" {
     if name is some(saved) { expect holds(saved, directions[i]) }
   }
 }
+
+test "painters who save at once each get a card on a disk with no links and no safe rename" {
+  Fs.supports_links = false
+  Fs.supports_new_renames = false
+  Fs.has_flock = each(true, false)
+  names = simulate(only: [:slow], () => tasks.map(directions, direction => save_stroke(direction)))
+  for i, name in names { expect name is some(saved) and holds(saved, directions[i]) }
+}
