@@ -58,6 +58,7 @@ pub fn App.new(pace: Pace = usual_pace) -> App { App { drawing: Drawing.new(:flo
 // How long after `waiting_since` the light moves on.
 pub fn App.dwell(self) -> Duration {
   claim result >= @pace and result >= 1s
+  claim result <= @pace + 1s
 
   if @was_just_pressed { @pace + recovery_time } else { @pace }
 }

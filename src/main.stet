@@ -54,6 +54,9 @@ fn main() -> u8 {
   claim after run_on_screen returned _ { keep_picture called }
   claim after run_on_screen failed _ { keep_picture called }
   claim if keep_picture returned false { result == 1 }
+  claim before keep_picture(kept, _) {
+    every run_on_screen(closed, _) returned _ { kept.drawing == closed.drawing }
+  }
 
   // This call starts a countdown, and its signal takes the place of the exit code.
   claim before Signals.exit_with_signal(_) { keep_picture returned true }

@@ -113,6 +113,9 @@ fn save_card(edit state: App, folder: Path) -> Bool {
 // Returns the choice that a key picks, if any. Every one comes from a page, so the single key can
 // pick it too.
 fn read_key(edit state: App, typed: Key, now: Duration) -> Choice? {
+  // Only the choice, once it's carried out, can touch the drawing.
+  claim state.drawing == old state.drawing
+
   key = lower_case(typed)
 
   // This comes first, since the first press may have changed what the key means.
