@@ -1,7 +1,10 @@
 # Notes
 
 ## Open questions
-- **What if a helper leaves the light on Save and quit?** A press picks what's lit, so the painter's first press saves the card and ends the program, and they reach no other choice. An Enter switch can't be told from the helper's own Enter, so we let it pick.
+- **What if a helper leaves the light on Save and quit?** A press picks what's lit, so the painter's first press saves the card and ends the program, and they reach no other choice. An Enter switch can't be told from the helper's own Enter, so we let it pick. The alternative is that Save and quit ignores Space and Enter unless the light is cycling, so that Tab and Enter alone can no longer quit.
+- **Should a held key count once on a keyboard that's slow to repeat?** If it waits 0.75 s or more, the first repeat counts as a second press, against rule 6. We keep the owner's 0.75 s. The alternative is an option that lengthens it, and with it the pause between real presses.
+- **Should a color stay with the painter's own shape in another pattern?** Type `6 6 2 2 7 7 c 4` slowly, for a gold triangle. In every other rosette that triangle is bare and the background is gold, since the color's spot is in one of the triangle's twins. Switching back restores it. The alternative is to put the spot in the twin that's nearest the painter's own strokes.
+- **Should a folder that can't be written to be refused at the start?** Today only one that can't be made is. Otherwise the painter finds out at the first save, and at the end the card is only printed. The alternative is to write and remove a trial file, which the program can't do today.
 
 ## Rules that must always hold
 1. My stroke appears in all its symmetrical places and nowhere else, with no mismatch at the seams.
@@ -19,7 +22,7 @@
 - A stroke is 2, 4 or 8 dots long, and stops early at the edge of the paper.
 - A line through a colored shape leaves both parts colored.
 - A color belongs to a spot in its shape. In another pattern it fills whatever shape is around that spot, and is hidden if a line covers the spot.
-- The background is a shape too. Hops go from the center outward, and coloring starts at the first shape with no color.
+- The background is a shape too. Hops go from the center outward, by each shape's nearest twin, and coloring starts at the first shape with no color.
 - Undo takes back a stroke, a move of the lifted pen or a color, but not a change of pattern. A new mark ends the chance to redo.
 - The light stays 2 s on each choice at first, and 1 s longer after a press. It can be made as slow as you like, but no faster than 1 s.
 - The single key is ignored within 0.75 s of the last press that counted, or 0.25 s of its last repeat, whatever came between. Space and Enter share that timing, and the light waits while either is held.
