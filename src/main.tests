@@ -114,6 +114,24 @@ test "a key that's held picks once, whichever redraw lags and for however long" 
   expect Fs.files["cards/card-001.txt"] == card_after([direction])
 }
 
+test "the light waits while a redraw lags" {
+  run_as_written()
+  (press, stall) = each((1s, 2996ms), (7s, 5s))
+  Stdin.after(press, " ")
+  Stdin.after(20s, "\x03")
+  with Stdout = LaggingOutput { slow_redraw: 0, stall } { expect main() == 130 }
+  expect Fs.files["cards/card-001.txt"] == card_after([:up])
+}
+
+test "the light waits while a card is saved" {
+  Stdin.after(1s, "3f\t\t")  // The light is on Save and start afresh.
+  Stdin.after(2s, " ")
+  Stdin.after(9s, " ")  // The new sheet has been showing for 2 s.
+  Stdin.after(20s, "\x03")
+  expect simulate(replay: "slow(Disk.write_at, 1, 5s)", () => main()) == 130
+  expect Fs.files["cards/card-002.txt"] == card_after([:up])
+}
+
 test "a card that can't be saved is printed" {
   run_as_written()
   Fs.free_bytes = 0
