@@ -27,7 +27,7 @@
 - The light stays 2 s on each choice at first, and 1 s longer after a press. It can be made as slow as you like, but no faster than 1 s.
 - The single key is ignored within 0.75 s of the last press that counted, or 0.25 s of its last repeat, whatever came between. Space and Enter share that timing, and the light waits while either is held.
 - Every other key that picks a choice is ignored within the same times, unless another key came between, even if its first press opened another page. Being ignored changes nothing. Keys that only move the light count every time.
-- The time that a save or a slow terminal's redraw takes doesn't count as a pause between presses.
+- The time that a save or a slow terminal's redraw takes doesn't count as a pause between presses, or toward the light's time on a choice.
 - A letter is the same key with Shift or Caps Lock. An arrow and its digit are different keys, and a key that does nothing still counts as one that came between. A line feed that follows Enter is part of that Enter.
 - A Tab, Up or Down that only brings the light back counts as moving it by hand.
 - A shortcut or a rest puts the light out. The next press only brings it back.

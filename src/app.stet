@@ -45,7 +45,6 @@ pub type App {
   pub readonly waiting_since: Duration = 0s,
   was_just_pressed: Bool = true,
   pub readonly last_card: Card? = none,
-  pub time_spent_saving: Duration = 0s,
 
   // What the last choice did, if the picture doesn't show that.
   pub notice: Text = "",

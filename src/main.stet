@@ -11,7 +11,7 @@ import extra/term_ui as ui
 import ./app { App, Pace }
 import ./art
 import ./cards
-import ./lag { Lag }
+import ./pauses { Pauses }
 import ./view
 
 // Nothing can replace or remove a card.
@@ -36,10 +36,13 @@ const time_to_stop = 1m
 fn run_on_screen(edit state: App, folder: Path) -> (u8, SignalKind?) {
   options = ui.Options { uses_mouse: false }
   (ending, received) = terminal.full_screen(time_to_stop, screen => {
-    with Lag = lag.Total.new(), ScreenIo = screen.io(), ScreenIo = lag.TimedScreen {} {
-      ui.run(edit state, options, (edit draft, edit provider) => with ui.View = edit provider {
-        view.show(edit draft, folder, Lag.total())
-      })
+    with Pauses = pauses.Stopwatch.new(), ScreenIo = screen.io() {
+      // allow(unused-provider): the stopwatch has to read the real clock
+      with Clock = pauses.PausingClock {}, ScreenIo = pauses.PausingScreen {} {
+        ui.run(edit state, options, (edit draft, edit provider) => with ui.View = edit provider {
+          view.show(edit draft, folder)
+        })
+      }
     }
   })
 

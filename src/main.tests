@@ -123,6 +123,15 @@ test "the light waits while a redraw lags" {
   expect Fs.files["cards/card-001.txt"] == card_after([:up])
 }
 
+test "after a slow redraw, the light still moves on and an unhurried key still counts" {
+  run_as_written()
+  Stdin.after(9500ms, " ")  // The light has moved three times, after 3 s, 2 s and 2 s.
+  Stdin.after(11s, "6")
+  Stdin.after(11_800ms, "6\x03")
+  with Stdout = LaggingOutput { slow_redraw: 1, stall: 2s } { expect main() == 130 }
+  expect Fs.files["cards/card-001.txt"] == card_after([:down_right, :right, :right])
+}
+
 test "the light waits while a card is saved" {
   Stdin.after(1s, "3f\t\t")  // The light is on Save and start afresh.
   Stdin.after(2s, " ")

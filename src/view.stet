@@ -7,24 +7,24 @@ import ./app { App }
 import ./cards
 import ./choices { Choice, Page }
 import ./grid { Direction }
+import ./pauses
 import ./presses { LastPick }
 import ./screen
 
 // This runs again after every key or timer, so it changes the state only inside a handler.
-// `lag` is the time that the terminal has spent taking redraws so far.
-pub fn show(edit state: App, folder: Path, lag: Duration) {
+pub fn show(edit state: App, folder: Path) {
   ui.with_size((columns, rows) => {
     // Nobody should draw on a picture that they can't see.
     has_room = screen.has_room(columns, rows)
-    handle_keys(edit state, folder, has_room, lag)
-    if has_room { run_light(edit state, lag) }
+    handle_keys(edit state, folder, has_room)
+    if has_room { run_light(edit state) }
 
     ui.canvas((edit frame) => screen.draw(edit frame, state))
   })
 }
 
 // A timer with a new name starts afresh, so each choice gets its whole time.
-fn run_light(edit state: App, lag: Duration) {
+fn run_light(edit state: App) {
   // A cycling light always has a timer of its whole time, and moves on when that runs out.
   claim if old state.light.mode is :cycling { ui.after(_, (old state).dwell()) called }
   claim if ui.after returned true {
@@ -38,20 +38,13 @@ fn run_light(edit state: App, lag: Duration) {
   claim never uses App.choose
   claim never uses ui.quit
 
-  timer = "light {state.light.position} since {state.waiting_since.ms()}"
-  if state.light.mode is :cycling and ui.after(timer, state.dwell()) {
-    state.tick(listening_time(state, lag))
+  if state.light.mode is :cycling and ui.after("light {state.waiting_since.ms()}", state.dwell()) {
+    state.tick(ui.elapsed())
   }
 }
 
-// This clock stops during a save or a redraw. No keys are read then, so a held key would seem to
-// have paused.
-fn listening_time(state: App, lag: Duration) -> Duration {
-  ui.elapsed() - state.time_spent_saving - lag
-}
-
-fn handle_keys(edit state: App, folder: Path, has_room: Bool, lag: Duration) {
-  now = listening_time(state, lag)
+fn handle_keys(edit state: App, folder: Path, has_room: Bool) {
+  now = ui.elapsed()
   ui.intercept_keys(event => {
     :key(key, mods) = event else return false
 
@@ -99,15 +92,13 @@ fn carry_out(edit state: App, choice: Choice, folder: Path) {
 
 // Returns false if it failed, and tells the painter why.
 fn save_card(edit state: App, folder: Path) -> Bool {
-  started = Clock.monotonic()
-  var is_saved = true
+  _pause = pauses.pause()
   cards.save_if_new(edit state, folder) catch e {
     state.notice = "Your picture is still here, but it isn't saved: {e.reason}"
-    is_saved = false
+    return false
   }
 
-  state.time_spent_saving += Clock.monotonic() - started
-  is_saved
+  true
 }
 
 // Returns the choice that a key picks, if any. Every one comes from a page, so the single key can

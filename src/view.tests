@@ -4,13 +4,13 @@ import ./art
 import ./grid { Dot }
 import ./symmetry
 
-with Fs, Disk, FileInfo, FileControl = FakeDisk.new()
+with Fs, Disk, FileInfo, FileControl = FakeDisk.new(), pauses.Pauses = pauses.Stopwatch.new()
 
 const up = "\x1b[A"
 const down = "\x1b[B"
 const right = "\x1b[C"
 
-type Table { state: App, session: ui.Session, lag: Duration = 0s }
+type Table { state: App, session: ui.Session }
 
 fn Table.new(size: (Int, Int) = (80, 24)) -> Table {
   var started = Table { state: App.new(), session: ui.Session.new(size) }
@@ -19,9 +19,7 @@ fn Table.new(size: (Int, Int) = (80, 24)) -> Table {
 }
 
 fn Table.frame(edit self) -> tui.Frame {
-  @session.render((edit provider) => with ui.View = edit provider {
-    show(edit @state, "cards", @lag)
-  })
+  @session.render((edit provider) => with ui.View = edit provider { show(edit @state, "cards") })
 }
 
 fn Table.text(edit self) -> Text { @frame().text() }
@@ -253,18 +251,6 @@ test "a key that was first pressed in too small a window counts at once in a lar
   desk.session.resize((80, 24))
   desk.type_keys(key)
   expect desk.state.drawing.marks.size == 1
-}
-
-test "after a slow redraw, the light still moves on and an unhurried key still counts" {
-  var desk = Table.new()
-  desk.wait(3s)
-  desk.lag += 2s  // The clock now reads the same at two moves of the light.
-  desk.wait(4s)
-  expect desk.text().contains("> ↘ Down and right")
-  desk.type_keys("6")
-  desk.wait(750ms)
-  desk.type_keys("6")
-  expect desk.state.drawing.marks.size == 2
 }
 
 test "the single key's timing is the same whatever comes between its presses" {
