@@ -474,17 +474,37 @@ test "any key that's held does just what its first press did" (
     desk.type_keys(key)
     if key == "\t" or (key == up and desk.state.light.page is not :draw) { continue }
 
-    (drawing, light, text) = (copy desk.state.drawing, desk.state.light, desk.text())
-    for repeat, pause in [delay, gap, gap, gap] {
-      desk.session.resize((if is_too_small[repeat] { 40 } else { 80 }, 24))
-      desk.wait(Duration.from_ms(pause))
-      desk.type_keys(key)
-    }
-
-    desk.session.resize((80, 24))
-    desk.type_keys(key)
-    expect desk.state.drawing == drawing and desk.state.light == light and desk.text() == text
+    // A key that does nothing leaves the light cycling, so there the same time has to pass.
+    is_idle = desk.state.light.mode is :cycling and key != " " and key != "\r"
+    var tapped = copy desk
+    repeats = [
+      (delay, is_too_small[0]),
+      (gap, is_too_small[1]),
+      (gap, is_too_small[2]),
+      (gap, is_too_small[3]),
+      (0, false),
+    ]
+    desk.repeat(key, repeats)
+    if is_idle { tapped.repeat("", repeats) }
+    expect desk.state.drawing == tapped.state.drawing and desk.state.light == tapped.state.light
+    expect desk.text() == tapped.text()
   }
+}
+
+// Sends the key after each pause, in a window that may be too small.
+fn Table.repeat(edit self, key: Str, repeats: [(Int, Bool)]) {
+  for (pause_ms, is_too_small) in repeats {
+    @session.resize((if is_too_small { 40 } else { 80 }, 24))
+    @wait(Duration.from_ms(pause_ms))
+    @type_keys(key)
+  }
+}
+
+test "the light moves on while a key that does nothing is held" {
+  var desk = after_typing("p,\r,{right},")
+  desk.wait(500ms)
+  desk.hold(right)
+  expect desk.text().contains("> Borders")
 }
 
 // Picks the choice with the switch alone, by way of the pages that lead to it.
