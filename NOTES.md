@@ -1,8 +1,6 @@
 # Notes
 
 ## Open questions
-- **What if a helper leaves the light on Save and quit?** A press picks what's lit, so the painter's first press saves the card and ends the program, and they reach no other choice. An Enter switch can't be told from the helper's own Enter, so we let it pick. The alternative is that Save and quit ignores Space and Enter unless the light is cycling, so that Tab and Enter alone can no longer quit.
-- **Should a held key count once on a keyboard that's slow to repeat?** If it waits 0.75 s or more, the first repeat counts as a second press, against rule 6. We keep the owner's 0.75 s. The alternative is an option that lengthens it, and with it the pause between real presses.
 - **Should a color stay with the painter's own shape in another pattern?** Type `6 6 2 2 7 7 c 4` slowly, for a gold triangle. In every other rosette that triangle is bare and the background is gold, since the color's spot is in one of the triangle's twins. Switching back restores it. The alternative is to put the spot in the twin that's nearest the painter's own strokes.
 - **Should a folder that can't be written to be refused at the start?** Today only one that can't be made is. Otherwise the painter finds out at the first save, and at the end the card is only printed. The alternative is to write and remove a trial file, which the program can't do today.
 
@@ -10,9 +8,9 @@
 1. My stroke appears in all its symmetrical places and nowhere else, with no mismatch at the seams.
 2. If I switch to another pattern and back, my picture is exactly as it was.
 3. Coloring a shape colors all of it and all its twins, and never crosses or covers a line.
-4. I can do everything with the single key. Whatever keys a helper pressed before me, I can reach every choice with my one switch, whether it sends Space or Enter.
+4. I can do everything with the single key. Whatever keys a helper pressed before me, I can reach every choice with my one switch, whether it sends Space or Enter. The one exception is a light that was left standing on Save and quit: my press picks it, and nothing is lost.
 5. Nothing has a deadline, not even the cycling light. Waiting never acts, and a choice that I missed comes round again.
-6. A slip costs me nothing: however long I hold a key down, it picks one choice at most, and a stroke or a color can be undone.
+6. A slip costs me nothing: however long I hold a key down, it picks one choice at most, and a stroke or a color can be undone. The limit is a keyboard that waits 0.75 s or more before it starts to repeat, where a held key counts twice.
 7. My picture isn't lost when I finish, and no card is ever written over.
 
 ## Other rules
