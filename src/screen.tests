@@ -167,3 +167,14 @@ test "every shape glows when it's chosen, bare or colored" (
     state.choose(:hop)
   }
 }
+
+test "a gold triangle stays gold while another pattern is only lit" {
+  pattern = each(Pattern.pinwheel, :brooch, :swirl, :butterfly, :parade, :meadow)
+  strokes =
+    [Direction.right, :right, :down, :down, :up_left, :up_left].map(way => Choice.stroke(way))
+  var state = after(strokes + [:open(:color), :paint(:gold), :open(:patterns(pattern.family()))])
+  state.light_up(:switch_to(pattern))
+  shown = colors_shown(state)
+  expect shown[Dot { x: 6, y: 2 }.index()] == :numbered(art.shade(:gold))
+  expect shown == colors_of(state.picture_after(:switch_to(pattern)))
+}

@@ -2,7 +2,8 @@
 import system { FakeDisk }
 import ./art
 import ./grid { Dot }
-import ./symmetry
+import ./picture { Color }
+import ./symmetry { Pattern }
 
 with Fs, Disk, FileInfo, FileControl = FakeDisk.new(), pauses.Pauses = pauses.Stopwatch.new()
 
@@ -377,7 +378,7 @@ test "a pattern that's lit is shown, but only kept if it's picked" {
 }
 
 test "the single key switches to any pattern and back, and the screen is as it was" {
-  pattern = each(symmetry.Pattern.all)
+  pattern = each(Pattern.all)
   var desk = after_typing("6,62,27,7c3n7m ")
   before = desk.frame()
   family = ["Rosettes", "Borders", "Wallpapers"][Int(pattern.family())]
@@ -558,4 +559,100 @@ test "whatever keys a helper pressed, either switch reaches any choice" (
   if goal is :switch_to(pattern) { expect desk.state.drawing.pattern == pattern }
   expect desk.session.has_quit() == (goal is :quit)
   expect (desk.session.next_timeout() is none) == (goal is :rest)
+}
+
+// Types keys that have spaces between them, a second apart.
+fn Table.type_slowly(edit self, keys: Str) {
+  for key in keys.words() {
+    @wait(1s)
+    @type_keys(key)
+  }
+}
+
+fn after_slowly(keys: Str) -> Table {
+  var desk = Table.new()
+  desk.type_slowly(keys)
+  desk
+}
+
+fn Table.switch_to(edit self, pattern: Pattern) { @state.choose(:switch_to(pattern)) }
+
+fn Table.dots_of(self, color: Color) -> List<Dot> {
+  sheet = @state.drawing.picture()
+  grid.dots.filter(dot => sheet.at(dot) == :wash(color))
+}
+
+test "a gold triangle stays gold in other patterns, and the background stays bare" {
+  (pattern, gold) = each(
+    (Pattern.flower, 168),
+    (Pattern.pinwheel, 84),
+    (Pattern.brooch, 84),
+    (Pattern.swirl, 42),
+    (Pattern.butterfly, 42),
+    (Pattern.parade, 48),
+    (Pattern.meadow, 138),
+  )
+
+  var desk = after_slowly("6 6 2 2 7 7 c 4")
+  flower = desk.state.drawing.picture()
+  desk.type_keys(" ")
+  desk.reach(:switch_to(pattern), " ")
+  expect desk.dots_of(:gold).size == gold and desk.dots_of(:gold).has(Dot { x: 6, y: 2 })
+  expect desk.dots_of(:paper).has(Dot { x: 12, y: 6 })
+  desk.reach(:switch_to(:flower), " ")
+  expect desk.state.drawing.picture() == flower
+}
+
+test "a triangle keeps its color in whichever of its places it was drawn" {
+  (keys, inside) = each(
+    ("6 6 8 8 1 1", Dot { x: 6, y: -2 }),
+    ("4 4 2 2 9 9", Dot { x: -6, y: 2 }),
+    ("4 4 8 8 3 3", Dot { x: -6, y: -2 }),
+    ("2 2 6 6 7 7", Dot { x: 2, y: 6 }),
+    ("2 2 4 4 9 9", Dot { x: -2, y: 6 }),
+    ("8 8 6 6 1 1", Dot { x: 2, y: -6 }),
+    ("8 8 4 4 3 3", Dot { x: -2, y: -6 }),
+  )
+
+  (pattern, gold) = each((Pattern.pinwheel, 84), (Pattern.butterfly, 42))
+  var desk = after_slowly("{keys} c 4")
+  desk.switch_to(pattern)
+  expect desk.dots_of(:gold).size == gold and desk.dots_of(:gold).has(inside)
+}
+
+test "the README's first piece is two gold diamonds on sky as a Brooch" {
+  var desk = after_slowly("6 e 3 9 e 3 e 2 e 1 c 4 n 1 n 7")
+  desk.switch_to(:brooch)
+  expect desk.dots_of(:gold).size == 226
+  expect desk.dots_of(:paper).is_empty() and desk.dots_of(:rose).is_empty()
+  expect desk.dots_of(:sky).has(Dot { x: 20, y: 20 })
+}
+
+test "a triangle at the edge of a wallpaper keeps its color in a rosette" {
+  var desk = Table.new()
+  desk.switch_to(:meadow)
+  desk.type_slowly("l 6 6 6 l 6 6 2 2 7 7 c 4")
+  expect desk.dots_of(:gold).size == 180
+  desk.switch_to(:butterfly)
+  expect desk.dots_of(:gold).size == 42 and desk.dots_of(:gold).has(Dot { x: 18, y: 2 })
+}
+
+test "a color that's redone stays with its triangle, and No color clears it in every pattern" {
+  var desk = after_slowly("6 6 2 2 7 7 c 4 u r")
+  desk.switch_to(:butterfly)
+  expect desk.dots_of(:gold).size == 42
+  desk.switch_to(:flower)
+  desk.type_slowly("c n 0")
+  for pattern in Pattern.all {
+    desk.switch_to(pattern)
+    expect desk.dots_of(:gold).is_empty()
+  }
+}
+
+test "with no strokes, a color fills the sheet in every pattern" {
+  var desk = after_slowly("c 7")
+  for pattern in Pattern.all {
+    desk.switch_to(pattern)
+    expect desk.dots_of(:sky) == grid.dots
+  }
 }
