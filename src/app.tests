@@ -1,5 +1,6 @@
 import ./grid { Dot }
-import ./symmetry
+import ./plain { Painter }
+import ./symmetry { Pattern }
 
 fn after(chosen: [Choice]) -> App {
   var app = App.new()
@@ -122,7 +123,7 @@ test "every shape is one color, whatever was drawn, undone or switched" (chosen:
 }
 
 test "coloring starts at the shape around the center, in a staggered wallpaper too" {
-  pattern = each(symmetry.Pattern.tiles, :trellis, :scales)
+  pattern = each(Pattern.tiles, :trellis, :scales)
   app = after([
     :switch_to(pattern),
     :change_length,
@@ -137,4 +138,64 @@ test "coloring starts at the shape around the center, in a staggered wallpaper t
   ])
 
   expect color_at(app, 0, 0) == :rose and color_at(app, 4, 2) == :paper
+}
+
+// Strokes that are drawn by chance seldom close, so whole figures are steps too.
+type Step =
+  | move(Direction)
+  | walk(Direction)
+  | square(Direction)
+  | triangle(Direction)
+  | resize
+  | take_back
+  | color_next
+  | try_on(Pattern)
+
+fn turning(first: Direction, eighths: [Int]) -> List<Choice> {
+  eighths.map(turn => Choice.stroke(Direction.all[(Int(first) + turn) % 8]))
+}
+
+fn choices_for(step: Step) -> List<Choice> {
+  match step {
+    :move(way) => [:stroke(way)]
+    :walk(way) => [:lift_pen, :stroke(way), :lift_pen]
+    :square(way) => turning(way, [0, 2, 4, 6])
+    :triangle(way) => turning(way, [0, 0, 2, 2, 5, 5])
+    :resize => [:change_length]
+    :take_back => [:undo]
+    :color_next => [:open(:color), :paint(:rose)]
+    :try_on(pattern) => [:switch_to(pattern)]
+  }
+}
+
+fn lines_in(pattern: Pattern, own_strokes: [Dot]) -> Painter {
+  var painter = Painter.new(pattern)
+  painter.draw(own_strokes)
+  painter
+}
+
+type Hops = Int where 0 <= it <= 3
+
+test "a color stays with my own twin, in every pattern where that's still a shape" (
+  pattern: Pattern,
+  steps: [Step; 5],
+  hops: Hops,
+) {
+  var app = after([Choice.switch_to(pattern)] + steps.flat_map(step => choices_for(step)))
+  for choice in [Choice.open(:color)] + List.filled(hops, Choice.hop) { app.choose(choice) }
+  chosen = app.spot() else return
+  var own_strokes = List<Dot>()
+  for mark in app.drawing.marks {
+    if mark is :line(stroke) { own_strokes.extend(stroke) }
+  }
+
+  twin = lines_in(app.drawing.pattern, own_strokes).own_twin(chosen, own_strokes)
+  app.choose(:paint(:gold))
+  expect app.drawing.marks.last() is :fill(spot, :gold) and twin.has(spot)
+  for other in Pattern.all {
+    if lines_in(other, own_strokes).shape_on_sheet(twin.keys()[0]) != twin { continue }
+    app.choose(:switch_to(other))
+    sheet = app.drawing.picture()
+    expect twin.all(dot => sheet.at(dot) == :wash(:gold))
+  }
 }

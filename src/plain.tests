@@ -68,3 +68,41 @@ fn Painter.at(self, place: Place) -> Paint { @paints.get(place) else :wash(:pape
 pub fn Painter.matches(self, picture: Picture) -> Bool {
   grid.dots.all(dot => picture.at(dot) == @at((dot.x, dot.y)))
 }
+
+// The dots of the sheet that can be reached from this one without a line or a jump to a twin.
+pub fn Painter.shape_on_sheet(self, spot: Dot) -> Set<Dot> {
+  var waiting: List<Place> = [(spot.x, spot.y)], found = Set<Dot>()
+  while waiting.pop() is some(place) {
+    (x, y) = place
+    dot = grid.dot_at(x, y) else continue
+    if @at(place) is :ink or found.has(dot) { continue }
+    found.add(dot)
+    waiting.append([(x + 1, y), (x - 1, y), (x, y + 1), (x, y - 1)])
+  }
+
+  found
+}
+
+// Of the shape at `spot` and its twins, the one that has the most dots beside `own_strokes`. A tie
+// goes to the one that comes nearest the center, and then to the first such dot in reading order.
+pub fn Painter.own_twin(self, spot: Dot, own_strokes: [Dot]) -> Set<Dot> {
+  var marked = Painter { ..self, paints: Map() }
+  for place, paint in @paints {
+    if paint is :ink { marked.paints[place] = :ink }
+  }
+
+  marked.fill(spot, :rose)
+  var best = Set<Dot>(), most = -1, seen = Set<Dot>()
+  for dot in grid.dots.sorted_by(dot => dot.x * dot.x + dot.y * dot.y) {
+    if marked.at((dot.x, dot.y)) != :wash(:rose) or seen.has(dot) { continue }
+    twin = @shape_on_sheet(dot)
+    seen.add_all(twin)
+    beside = twin.count(a => own_strokes.any(b => (a.x - b.x).abs() + (a.y - b.y).abs() == 1))
+    if beside > most {
+      best = twin
+      most = beside
+    }
+  }
+
+  best
+}
