@@ -1,7 +1,6 @@
 # Notes
 
 ## Open questions
-- **Should a color stay with the painter's own shape in another pattern?** Type `6 6 2 2 7 7 c 4` slowly, for a gold triangle. In every other rosette that triangle is bare and the background is gold, since the color's spot is in one of the triangle's twins. Switching back restores it. The alternative is to put the spot in the twin that's nearest the painter's own strokes.
 - **Should a folder that can't be written to be refused at the start?** Today only one that can't be made is. Otherwise the painter finds out at the first save, and at the end the card is only printed. The alternative is to write and remove a trial file, which the program can't do today.
 
 ## Rules that must always hold
@@ -12,6 +11,7 @@
 5. Nothing has a deadline, not even the cycling light. Waiting never acts, and a choice that I missed comes round again.
 6. A slip costs me nothing: however long I hold a key down, it picks one choice at most, and a stroke or a color can be undone. The limit is a keyboard that waits 0.75 s or more before it starts to repeat, where a held key counts twice.
 7. My picture isn't lost when I finish, and no card is ever written over.
+8. A color that I put on a shape stays with my own twin of it, in every pattern where that twin is still a shape, unless a later color lands there.
 
 ## Other rules
 - The sheet is 41 dots square, and borders and wallpapers repeat every 16 dots.
@@ -19,7 +19,9 @@
 - A piece starts as a Flower rosette, with the pen down at the center.
 - A stroke is 2, 4 or 8 dots long, and stops early at the edge of the paper.
 - A line through a colored shape leaves both parts colored.
-- A color belongs to a spot in its shape. In another pattern it fills whatever shape is around that spot, and is hidden if a line covers the spot.
+- My own strokes are the dots that the lowered pen really passed over, without their copies or any that were undone. My own twin of a shape is the one, as they lie on the sheet, with the most dots just above, below, left or right of them.
+- If twins tie, my own is the one that has the dot nearest the center. If that's a tie too, it's the higher of those dots, and then the one further left.
+- No color has a spot in my own twin, as a color does. Later strokes, undo, redo and changes of pattern never move a spot.
 - The background is a shape too. Hops go from the center outward, by each shape's nearest twin, and coloring starts at the first shape with no color.
 - Undo takes back a stroke, a move of the lifted pen or a color, but not a change of pattern. A new mark ends the chance to redo.
 - The light stays 2 s on each choice at first, and 1 s longer after a press. It can be made as slow as you like, but no faster than 1 s.

@@ -101,7 +101,7 @@ pub fn App.choose(edit self, choice: Choice) {
   // A color goes on all of the chosen shape and its twins, and nowhere else.
   claim if choice is :paint(color) {
     if (old self).spot() is some(spot) {
-      (@drawing == old @drawing or adds_mark(old @drawing, @drawing, :fill(spot, color)))
+      (@drawing == old @drawing or adds_color(old @drawing, @drawing, spot, color))
         and every dot: Dot {
           @drawing.picture().at(dot)
             == drawing.paint_after((old @drawing).picture(), :fill(spot, color), dot)
@@ -280,9 +280,11 @@ fn App.hop(edit self) {
 }
 
 fn App.paint(edit self, color: Color) {
-  spot = @spot() else return @note_no_shapes()
-  proof picture.a_shape_is_one_color(@drawing.picture(), spot)
-  if @drawing.picture().at(spot) != :wash(color) { @drawing.add(:fill(spot, color)) }
+  chosen = @spot() else return @note_no_shapes()
+  sheet = @drawing.picture()
+  spot = sheet.spot_in(sheet.own_twin(chosen, @drawing.own_strokes()), chosen)
+  proof picture.a_shape_is_one_color(sheet, chosen)
+  if sheet.at(spot) != :wash(color) { @drawing.add(:fill(spot, color)) }
   @is_glowing = false
   @light.open(:color)
 }

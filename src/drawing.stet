@@ -95,6 +95,16 @@ spec fn pen_after(marks: [Mark]) -> Dot {
   }
 }
 
+// The dots that the lowered pen really passed over, without their copies.
+pub fn Drawing.own_strokes(self) -> Set<Dot> {
+  var passed = Set<Dot>()
+  for mark in @marks {
+    if mark is :line(stroke) { passed.extend(stroke) }
+  }
+
+  passed
+}
+
 pub fn Drawing.picture(self) -> Picture {
   claim terminates
   claim never panics

@@ -124,6 +124,51 @@ pub fn Picture.shape_at(self, spot: Dot) -> List<Dot> {
 
 const sides: [Direction; 4] = [:up, :right, :down, :left]
 
+fn neighbors(dot: Dot) -> List<Dot> { sides.filter_map(direction => dot.step(direction)) }
+
+// Of the shape that `spot` is in and its twins, returns the one that has the most dots beside
+// `own_strokes`. A tie goes to the one that comes nearest the center.
+pub fn Picture.own_twin(self, spot: Dot, own_strokes: Set<Dot>) -> List<Dot> {
+  require @at(spot) is not :ink
+
+  homes = Set.of(@shape_at(spot))
+  inside = grid.dots.filter(dot => homes.has(@pattern.home(dot)))
+  var twins = List<List<Dot>>(), seen = Set<Dot>()
+  for dot in inside.sorted_by(dot => dot.distance_squared()) {
+    if seen.has(dot) { continue }
+    twin = @twin_at(dot)
+    seen.extend(twin)
+    twins.push(twin)
+  }
+
+  twins.max_by(twin => twin.count(dot => neighbors(dot).any(next => own_strokes.has(next))))
+    else panic("the spot is in a shape")
+}
+
+// Returns the dots of the one shape that `spot` is in, as it lies on the sheet, without its twins.
+fn Picture.twin_at(self, spot: Dot) -> List<Dot> {
+  var found: List<Dot> = [spot], is_seen = [false; grid.dot_count], done = 0
+  is_seen[spot.index()] = true
+  while done < found.size {
+    for next in neighbors(found[done]) {
+      if is_seen[next.index()] or @at(next) is :ink { continue }
+      is_seen[next.index()] = true
+      found.push(next)
+    }
+
+    done += 1
+  }
+
+  found
+}
+
+// Returns the twin of `spot` that's in `twin`, or its clearest dot if the edge has cut that one
+// off.
+pub fn Picture.spot_in(self, twin: [Dot], spot: Dot) -> Dot {
+  copies = twin.filter(dot => @pattern.home(dot) == @pattern.home(spot))
+  @clearest(if copies.is_empty() { twin } else { copies })
+}
+
 // Returns one spot for each shape and its twins, from the center outward.
 pub fn Picture.spots(self) -> List<Dot> {
   claim terminates
@@ -192,10 +237,10 @@ fn outer_reach(homes: [Dot], nearest: [Int; grid.dot_count]) -> Int {
 }
 
 // A spot that's clear of the lines is easy to see, and likely to be in a shape in other patterns.
-fn Picture.clearest(self, homes: [Dot]) -> Dot {
-  claim homes.has(result)
+fn Picture.clearest(self, dots: [Dot]) -> Dot {
+  claim dots.has(result)
 
-  homes.min_by(home => (@crowding(home), home.distance_squared())) else panic("a shape has dots")
+  dots.min_by(dot => (@crowding(dot), dot.distance_squared())) else panic("a shape has dots")
 }
 
 fn Picture.crowding(self, dot: Dot) -> Int {
