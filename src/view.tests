@@ -656,3 +656,20 @@ test "with no strokes, a color fills the sheet in every pattern" {
     expect desk.dots_of(:sky) == grid.dots
   }
 }
+
+test "picking the color that a shape shows puts it on my own twin too" {
+  // Two triangles that mirror each other and tie. Only the lower is colored in the Pinwheel.
+  var desk = Table.new()
+  desk.switch_to(:pinwheel)
+  desk.type_slowly("6 6 2 2 7 7 c 4 d 6 6 8 8 1 1")
+  desk.switch_to(:flower)
+  desk.type_slowly("c n 4")
+  desk.switch_to(:pinwheel)
+  expect desk.dots_of(:gold).has(Dot { x: 6, y: -2 })
+}
+
+test "picking the color that a shape has in every pattern leaves nothing to undo" {
+  keys = each("4", "n 0", "n n 4")
+  var desk = after_slowly("6 6 2 2 7 7 c 4 {keys}")
+  expect desk.state.drawing == after_slowly("6 6 2 2 7 7 c 4").state.drawing
+}
