@@ -190,12 +190,23 @@ test "a color stays with my own twin, in every pattern where that's still a shap
   }
 
   twin = lines_in(app.drawing.pattern, own_strokes).own_twin(chosen, own_strokes)
-  app.choose(:paint(:gold))
-  expect app.drawing.marks.last() is :fill(spot, :gold) and twin.has(spot)
-  for other in Pattern.all {
-    if lines_in(other, own_strokes).shape_on_sheet(twin.keys()[0]) != twin { continue }
-    app.choose(:switch_to(other))
-    sheet = app.drawing.picture()
-    expect twin.all(dot => sheet.at(dot) == :wash(:gold))
+  patterns =
+    Pattern.all.filter(other => lines_in(other, own_strokes).shape_on_sheet(twin.keys()[0]) == twin)
+  for color in [Color.gold, :rose, :paper] {
+    var colored = copy app
+    colored.choose(:paint(color))
+    expect patterns.all(other => shows(colored, other, twin, color))
+    if patterns.all(other => shows(app, other, twin, color)) {
+      expect colored.drawing == app.drawing
+    } else {
+      expect colored.drawing.marks.last() is :fill(spot, _) and twin.has(spot)
+    }
   }
+}
+
+fn shows(app: App, pattern: Pattern, dots: Set<Dot>, color: Color) -> Bool {
+  var tried = copy app.drawing
+  tried.switch_to(pattern)
+  sheet = tried.picture()
+  dots.all(dot => sheet.at(dot) == :wash(color))
 }
