@@ -282,9 +282,15 @@ fn App.hop(edit self) {
 fn App.paint(edit self, color: Color) {
   chosen = @spot() else return @note_no_shapes()
   sheet = @drawing.picture()
-  spot = sheet.spot_in(sheet.own_twin(chosen, @drawing.own_strokes()), chosen)
+  twin = sheet.own_twin(chosen, @drawing.own_strokes())
+  spot = sheet.spot_in(twin, chosen)
   proof picture.a_shape_is_one_color(sheet, chosen)
-  if sheet.at(spot) != :wash(color) { @drawing.add(:fill(spot, color)) }
+
+  // The shape may have this color only through a twin, which another pattern would part from it.
+  if sheet.at(spot) != :wash(color) or @drawing.lacks_in_any_pattern(twin, spot, color) {
+    @drawing.add(:fill(spot, color))
+  }
+
   @is_glowing = false
   @light.open(:color)
 }

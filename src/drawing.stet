@@ -105,6 +105,19 @@ pub fn Drawing.own_strokes(self) -> Set<Dot> {
   passed
 }
 
+// Whether there's a pattern in which `twin` is still a shape, and its `spot` has another color.
+pub fn Drawing.lacks_in_any_pattern(self, twin: [Dot], spot: Dot, color: Color) -> Bool {
+  // Lines are much quicker to work out than colors, so they're tried first.
+  strokes = @own_strokes().keys()
+  Pattern.all.any(pattern => {
+    var lines = Picture.blank(pattern)
+    lines.draw(strokes)
+    lines.outlines(twin) and @picture_in(pattern).at(spot) != :wash(color)
+  })
+}
+
+fn Drawing.picture_in(self, pattern: Pattern) -> Picture { Drawing { ..self, pattern }.picture() }
+
 pub fn Drawing.picture(self) -> Picture {
   claim terminates
   claim never panics

@@ -162,6 +162,14 @@ fn Picture.twin_at(self, spot: Dot) -> List<Dot> {
   found
 }
 
+// Whether lines run all around these dots, as far as the sheet goes, and cross none of them.
+pub fn Picture.outlines(self, dots: [Dot]) -> Bool {
+  inside = Set.of(dots)
+  dots.all(dot => {
+    @at(dot) is not :ink and neighbors(dot).all(next => inside.has(next) or @at(next) is :ink)
+  })
+}
+
 // Returns the twin of `spot` that's in `twin`, or its clearest dot if the edge has cut that one
 // off.
 pub fn Picture.spot_in(self, twin: [Dot], spot: Dot) -> Dot {
