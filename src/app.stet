@@ -101,7 +101,7 @@ pub fn App.choose(edit self, choice: Choice) {
   // A color goes on all of the chosen shape and its twins, and nowhere else.
   claim if choice is :paint(color) {
     if (old self).spot() is some(spot) {
-      (@drawing == old @drawing or adds_color(old @drawing, @drawing, spot, color))
+      (@drawing == old @drawing or drawing.adds_color(old @drawing, @drawing, spot, color))
         and every dot: Dot {
           @drawing.picture().at(dot)
             == drawing.paint_after((old @drawing).picture(), :fill(spot, color), dot)
@@ -109,6 +109,14 @@ pub fn App.choose(edit self, choice: Choice) {
     } else {
       @drawing == old @drawing
     }
+  }
+
+  // It's then on all of the painter's own twin, in every pattern where that's still a shape.
+  claim if choice is :paint(color) and (old self).spot() is some(spot) {
+    @drawing.keeps_color(
+      (old @drawing).picture().own_twin(spot, (old @drawing).own_strokes()),
+      color,
+    )
   }
 
   // A hop goes from each shape to the next one's spot, and from the last to the first.
@@ -281,16 +289,7 @@ fn App.hop(edit self) {
 
 fn App.paint(edit self, color: Color) {
   chosen = @spot() else return @note_no_shapes()
-  sheet = @drawing.picture()
-  twin = sheet.own_twin(chosen, @drawing.own_strokes())
-  spot = sheet.spot_in(twin, chosen)
-  proof picture.a_shape_is_one_color(sheet, chosen)
-
-  // The shape may have this color only through a twin, which another pattern would part from it.
-  if sheet.at(spot) != :wash(color) or @drawing.lacks_in_any_pattern(twin, spot, color) {
-    @drawing.add(:fill(spot, color))
-  }
-
+  @drawing.color(chosen, color)
   @is_glowing = false
   @light.open(:color)
 }

@@ -5,13 +5,6 @@ spec fn adds_mark(before: Drawing, after: Drawing, mark: Mark) -> Bool {
   after.pattern == before.pattern and after.marks == before.marks + [mark]
 }
 
-// The color's spot may be anywhere in the chosen shape or its twins.
-spec fn adds_color(before: Drawing, after: Drawing, chosen: Dot, color: Color) -> Bool {
-  after.marks.last() is :fill(spot, _)
-    and adds_mark(before, after, :fill(spot, color))
-    and before.picture().are_joined(chosen, spot)
-}
-
 spec fn is_stroke(before: App, stroke: Stroke, after: Drawing) -> Bool {
   if stroke.size == 1 { return after == before.drawing }
   adds_mark(before.drawing, after, if before.is_pen_down { :line(stroke) } else { :travel(stroke) })

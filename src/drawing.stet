@@ -2,6 +2,8 @@
 //
 // The picture is worked out from those two each time, and never stored. That's why a change of
 // pattern can't damage it.
+part color_proof
+
 import ./grid { Dot, Stroke }
 import ./picture { Color, Paint, Picture }
 import ./symmetry { Pattern }
@@ -97,6 +99,10 @@ spec fn pen_after(marks: [Mark]) -> Dot {
 
 // The dots that the lowered pen really passed over, without their copies.
 pub fn Drawing.own_strokes(self) -> Set<Dot> {
+  claim every dot: Dot {
+    result.has(dot) == any mark in @marks { mark is :line(stroke) and stroke.has(dot) }
+  }
+
   var passed = Set<Dot>()
   for mark in @marks {
     if mark is :line(stroke) { passed.extend(stroke) }
@@ -105,18 +111,61 @@ pub fn Drawing.own_strokes(self) -> Set<Dot> {
   passed
 }
 
-// Whether there's a pattern in which `twin` is still a shape, and its `spot` has another color.
-pub fn Drawing.lacks_in_any_pattern(self, twin: [Dot], spot: Dot, color: Color) -> Bool {
-  // Lines are much quicker to work out than colors, so they're tried first.
-  strokes = @own_strokes().keys()
-  Pattern.all.any(pattern => {
-    var lines = Picture.blank(pattern)
-    lines.draw(strokes)
-    lines.outlines(twin) and @picture_in(pattern).at(spot) != :wash(color)
-  })
+// Colors the shape that `chosen` is in and all its twins, from a spot in the painter's own twin.
+pub fn Drawing.color(edit self, chosen: Dot, color: Color) {
+  claim self == old self or adds_color(old self, self, chosen, color)
+  claim every dot: Dot {
+    @picture().at(dot) == paint_after((old self).picture(), :fill(chosen, color), dot)
+  }
+
+  claim @keeps_color((old self).picture().own_twin(chosen, (old self).own_strokes()), color)
+
+  sheet = @picture()
+  twin = sheet.own_twin(chosen, @own_strokes())
+  spot = sheet.spot_in(twin, chosen)
+  proof picture.a_shape_is_one_color(sheet, chosen)
+  proof picture.same_shape(sheet, chosen, spot)
+
+  // The shape may have this color only through a twin, which another pattern would part from it.
+  if sheet.at(spot) != :wash(color) or @lacks_in_any_pattern(twin, spot, color) {
+    @add(:fill(spot, color))
+    prove every pattern: Pattern {
+      @tried_in(pattern).picture().at(spot) is :ink
+        or @tried_in(pattern).picture().at(spot) == :wash(color)
+    } by {
+      last_mark_goes_on_top((old self).tried_in(pattern), @tried_in(pattern), :fill(spot, color))
+      picture.joined_to_itself((old self).tried_in(pattern).picture(), spot)
+    }
+  }
+
+  proof spot_colors_the_twin(self, twin, spot, color)
 }
 
-fn Drawing.picture_in(self, pattern: Pattern) -> Picture { Drawing { ..self, pattern }.picture() }
+// Whether there's a pattern in which `twin` is still a shape, and its `spot` has another color.
+fn Drawing.lacks_in_any_pattern(self, twin: [Dot], spot: Dot, color: Color) -> Bool {
+  claim result == any pattern: Pattern { @lacks_in(pattern, twin, spot, color) }
+
+  // Lines are much quicker to work out than colors, so they're tried first.
+  var lines = Drawing { pattern: @pattern, marks: @marks.filter(mark => mark is :line(_)) }
+  for done, pattern in Pattern.all {
+    invariant every earlier in Pattern.all[..done] { not @lacks_in(earlier, twin, spot, color) }
+
+    lines.switch_to(pattern)
+    outline = lines.picture()
+    prove every dot: Dot {
+      is_inked(pattern, lines.marks, dot) == is_inked(pattern, @marks, dot)
+    }
+
+    prove outline.is_outlined(twin) == @tried_in(pattern).picture().is_outlined(twin)
+    if outline.outlines(twin) and @tried_in(pattern).picture().at(spot) != :wash(color) {
+      return true
+    }
+  }
+
+  false
+}
+
+fn Drawing.tried_in(self, pattern: Pattern) -> Drawing { Drawing { ..self, pattern } }
 
 pub fn Drawing.picture(self) -> Picture {
   claim terminates

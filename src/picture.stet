@@ -124,19 +124,32 @@ pub fn Picture.shape_at(self, spot: Dot) -> List<Dot> {
 
 const sides: [Direction; 4] = [:up, :right, :down, :left]
 
-fn neighbors(dot: Dot) -> List<Dot> { sides.filter_map(direction => dot.step(direction)) }
+fn neighbors(dot: Dot) -> List<Dot> {
+  claim every next: Dot { result.has(next) == grid.are_beside(dot, next) }
+
+  sides.filter_map(direction => dot.step(direction))
+}
 
 // Of the shape that `spot` is in and its twins, returns the one that has the most dots beside
 // `own_strokes`. A tie goes to the one that comes nearest the center.
 pub fn Picture.own_twin(self, spot: Dot, own_strokes: Set<Dot>) -> List<Dot> {
-  require @at(spot) is not :ink
+  claim is_one_piece(result) and @is_outlined(result)
+  claim every dot in result { @are_joined(spot, dot) }
 
   homes = Set.of(@shape_at(spot))
   inside = grid.dots.filter(dot => homes.has(@pattern.home(dot)))
   var twins = List<List<Dot>>(), seen = Set<Dot>()
   for dot in inside.sorted_by(dot => dot.distance_squared()) {
+    invariant every twin in twins {
+      is_one_piece(twin)
+        and @is_outlined(twin)
+        and every member in twin { @are_joined(spot, member) }
+    }
+
     if seen.has(dot) { continue }
     twin = @twin_at(dot)
+    proof piece_is_joined(self, twin, dot)
+    proof same_shape(self, spot, dot)
     seen.extend(twin)
     twins.push(twin)
   }
@@ -147,15 +160,20 @@ pub fn Picture.own_twin(self, spot: Dot, own_strokes: Set<Dot>) -> List<Dot> {
 
 // Returns the dots of the one shape that `spot` is in, as it lies on the sheet, without its twins.
 fn Picture.twin_at(self, spot: Dot) -> List<Dot> {
-  var found: List<Dot> = [spot], is_seen = [false; grid.dot_count], done = 0
-  is_seen[spot.index()] = true
-  while done < found.size {
-    for next in neighbors(found[done]) {
-      if is_seen[next.index()] or @at(next) is :ink { continue }
-      is_seen[next.index()] = true
-      found.push(next)
-    }
+  claim is_one_piece(result) and result[0] == spot
+  claim @at(spot) is :ink or @is_outlined(result)
 
+  var found: List<Dot> = [spot], seen = Set.of([spot]), done = 0
+  while done < found.size {
+    invariant found[0] == spot and is_one_piece(found)
+    invariant every dot: Dot { seen.has(dot) == found.has(dot) }
+    invariant every dot in found { dot == spot or @at(dot) is not :ink }
+    invariant every i in 0..done { @is_hemmed_in(found, found[i]) }
+
+    fresh = neighbors(found[done]).filter(next => not seen.has(next) and @at(next) is not :ink)
+    proof piece_grows(self, found, done, fresh)
+    seen.extend(fresh)
+    found.append(fresh)
     done += 1
   }
 
@@ -164,6 +182,8 @@ fn Picture.twin_at(self, spot: Dot) -> List<Dot> {
 
 // Whether lines run all around these dots, as far as the sheet goes, and cross none of them.
 pub fn Picture.outlines(self, dots: [Dot]) -> Bool {
+  claim result == @is_outlined(dots)
+
   inside = Set.of(dots)
   dots.all(dot => {
     @at(dot) is not :ink and neighbors(dot).all(next => inside.has(next) or @at(next) is :ink)
@@ -173,6 +193,8 @@ pub fn Picture.outlines(self, dots: [Dot]) -> Bool {
 // Returns the twin of `spot` that's in `twin`, or its clearest dot if the edge has cut that one
 // off.
 pub fn Picture.spot_in(self, twin: [Dot], spot: Dot) -> Dot {
+  claim twin.has(result)
+
   copies = twin.filter(dot => @pattern.home(dot) == @pattern.home(spot))
   @clearest(if copies.is_empty() { twin } else { copies })
 }

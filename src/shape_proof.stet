@@ -332,3 +332,65 @@ proof fn shapes_end_at_lines(picture: Picture, spot: Dot) {
     joined_one_further(picture, spot, a, b)
   }
 }
+
+// Whether each dot after the first is beside an earlier one, so that they all hang together.
+pub spec fn is_one_piece(dots: [Dot]) -> Bool {
+  dots.size > 0 and every i in 1..dots.size {
+    any j in 0..i { grid.are_beside(dots[j], dots[i]) }
+  }
+}
+
+// Whether no line crosses these dots, and whatever else is beside them is a line.
+pub spec fn Picture.is_outlined(self, dots: [Dot]) -> Bool {
+  every dot in dots { @at(dot) is not :ink and @is_hemmed_in(dots, dot) }
+}
+
+spec fn Picture.is_hemmed_in(self, dots: [Dot], dot: Dot) -> Bool {
+  every next: Dot {
+    if grid.are_beside(dot, next) { dots.has(next) or @at(next) is :ink }
+  }
+}
+
+// Adding all that's clear beside one dot of a piece hems that dot in, and keeps the piece whole.
+proof fn piece_grows(picture: Picture, piece: [Dot], done: Int, fresh: [Dot]) {
+  require 0 <= done < piece.size, is_one_piece(piece)
+  require every i in 0..done { picture.is_hemmed_in(piece, piece[i]) }
+  require every next: Dot {
+    fresh.has(next)
+      == (grid.are_beside(piece[done], next)
+        and not piece.has(next)
+        and picture.at(next) is not :ink)
+  }
+
+  spec grown = piece + fresh
+  claim is_one_piece(grown)
+  claim every i in 0..done + 1 { picture.is_hemmed_in(grown, grown[i]) }
+}
+
+// A piece that no line crosses is in one shape, whatever the pattern.
+pub proof fn piece_is_joined(picture: Picture, piece: [Dot], spot: Dot) {
+  require is_one_piece(piece), piece.has(spot)
+  require every dot in piece { picture.at(dot) is not :ink }
+  claim every dot in piece { picture.are_joined(spot, dot) }
+
+  prove every i, dot in piece { picture.are_joined(piece[0], dot) } by {
+    joined_to_first(picture, piece, i)
+  }
+
+  same_shape(picture, piece[0], spot)
+}
+
+proof fn joined_to_first(picture: Picture, piece: [Dot], i: Int) {
+  require is_one_piece(piece), 0 <= i < piece.size
+  require every dot in piece { picture.at(dot) is not :ink }
+  claim picture.are_joined(piece[0], piece[i])
+  decreases i
+
+  joined_to_itself(picture, piece[0])
+  prove every j in 0..i {
+    if grid.are_beside(piece[j], piece[i]) { picture.are_joined(piece[0], piece[i]) }
+  } by {
+    joined_to_first(picture, piece, j)
+    joined_one_further(picture, piece[0], piece[j], piece[i])
+  }
+}

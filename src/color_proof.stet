@@ -1,0 +1,43 @@
+// What it means for a color to stay with the painter's own twin.
+part of drawing
+
+// The mark's spot may be anywhere in the chosen shape or its twins.
+pub spec fn adds_color(before: Drawing, after: Drawing, chosen: Dot, color: Color) -> Bool {
+  after.marks.last() is :fill(spot, _)
+    and after.marks == before.marks + [:fill(spot, color)]
+    and after.pattern == before.pattern
+    and before.picture().are_joined(chosen, spot)
+}
+
+// Whether all of `twin` has this color, in every pattern where it's still a shape.
+pub spec fn Drawing.keeps_color(self, twin: [Dot], color: Color) -> Bool {
+  every pattern: Pattern {
+    sheet = @tried_in(pattern).picture()
+    if sheet.is_outlined(twin) {
+      every dot in twin { sheet.at(dot) == :wash(color) }
+    }
+  }
+}
+
+spec fn Drawing.lacks_in(self, pattern: Pattern, twin: [Dot], spot: Dot, color: Color) -> Bool {
+  sheet = @tried_in(pattern).picture()
+  sheet.is_outlined(twin) and sheet.at(spot) != :wash(color)
+}
+
+proof fn spot_colors_the_twin(drawing: Drawing, twin: [Dot], spot: Dot, color: Color) {
+  require picture.is_one_piece(twin), twin.has(spot)
+  require every pattern: Pattern { not drawing.lacks_in(pattern, twin, spot, color) }
+  claim drawing.keeps_color(twin, color)
+
+  prove every pattern: Pattern {
+    sheet = drawing.tried_in(pattern).picture()
+    if sheet.is_outlined(twin) {
+      every dot in twin { sheet.at(dot) == :wash(color) }
+    }
+  } by {
+    if drawing.tried_in(pattern).picture().is_outlined(twin) {
+      picture.piece_is_joined(drawing.tried_in(pattern).picture(), twin, spot)
+      picture.a_shape_is_one_color(drawing.tried_in(pattern).picture(), spot)
+    }
+  }
+}
