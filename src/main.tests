@@ -1,4 +1,5 @@
 // These tests run the real main on a fake terminal. Time is simulated, so waiting takes no time.
+import file_details
 import sockets { FakeSignals }
 import system { FakeDisk, FakeEnv, FakeLog, FakeStdin, FakeStdout }
 import tasks
@@ -152,4 +153,32 @@ test "a folder that can't be made is reported before any drawing" {
   Fs.files["cards"] = []
   expect main() == 1 and Log.lines.any(line => line.contains("can't keep cards there"))
   expect Stdout.out.is_empty()
+}
+
+fn start_with_one_card() { Fs.files["cards/card-001.txt"] = copy "older".bytes }
+
+fn has_just_that_card() -> Bool {
+  Fs.files.keys() == ["cards/card-001.txt"] and Fs.files["cards/card-001.txt"] == "older"
+}
+
+test "a folder that may only be read is refused before the table opens" {
+  run_as_written()
+  start_with_one_card()
+  file_details.chmod("cards", 0o555)
+  Stdin.after(1s, "6fq")
+  expect main() == 1 and Stdout.out.is_empty() and has_just_that_card()
+  expect Log.lines is [line]
+    and line.starts_with("painter: can't keep cards there:")
+    and line.ends_with("access is denied")
+}
+
+test "trying the folder leaves nothing behind, and uses up no card number" {
+  run_as_written()
+  start_with_one_card()
+  Stdin.after(1s, "fq")
+  expect main() == 0 and has_just_that_card()
+  Stdin.after(10s, "6fq")
+  expect main() == 0 and io.list_names("cards") == ["card-001.txt", "card-002.txt"]
+  expect Fs.files["cards/card-001.txt"] == "older"
+  expect Fs.files["cards/card-002.txt"] == card_after([:right])
 }
