@@ -182,3 +182,19 @@ test "trying the folder leaves nothing behind, and uses up no card number" {
   expect Fs.files["cards/card-001.txt"] == "older"
   expect Fs.files["cards/card-002.txt"] == card_after([:right])
 }
+
+test "whatever a folder's permissions and room, the table only opens if the card can be kept" {
+  run_as_written()
+  (rights, room) = (each(0..8), each(0, 100, 1 << 20))
+  start_with_one_card()
+  file_details.chmod("cards", rights << 6)
+  Fs.free_bytes = room
+  Stdin.after(1s, "6fq")
+  exit_code = main()
+  if rights == 7 and room == 1 << 20 {
+    expect exit_code == 0 and Fs.files["cards/card-002.txt"] == card_after([:right])
+  } else {
+    expect exit_code == 1 and Stdout.out.is_empty() and has_just_that_card()
+    expect Log.lines is [line] and line.starts_with("painter: can't keep cards there:")
+  }
+}
