@@ -1,7 +1,7 @@
 # Notes
 
 ## Open questions
-- **Should a folder that can't be written to be refused at the start?** Today only one that can't be made is. Otherwise the painter finds out at the first save, and at the end the card is only printed. The alternative is to write and remove a trial file, which the program can't do today.
+None.
 
 ## Rules that must always hold
 1. My stroke appears in all its symmetrical places and nowhere else, with no mismatch at the seams.
@@ -10,7 +10,7 @@
 4. I can do everything with the single key. Whatever keys a helper pressed before me, I can reach every choice with my one switch, whether it sends Space or Enter. The one exception is a light that was left standing on Save and quit: my press picks it, and nothing is lost.
 5. Nothing has a deadline, not even the cycling light. Waiting never acts, and a choice that I missed comes round again.
 6. A slip costs me nothing: however long I hold a key down, it picks one choice at most, and a stroke or a color can be undone. The limit is a keyboard that waits 0.75 s or more before it starts to repeat, where a held key counts twice.
-7. My picture isn't lost when I finish, and no card is ever written over.
+7. My picture isn't lost when I finish, and no card is ever written over or removed.
 8. A color that I put on a shape stays with my own twin of it, in every pattern where that twin is still a shape, unless a later color lands there.
 
 ## Other rules
@@ -32,6 +32,7 @@
 - A letter is the same key with Shift or Caps Lock. An arrow and its digit are different keys, and a key that does nothing still counts as one that came between. A line feed that follows Enter is part of that Enter.
 - A Tab, Up or Down that only brings the light back counts as moving it by hand.
 - A shortcut or a rest puts the light out. The next press only brings it back.
+- A folder is refused at the start if it can't be made or listed, or can't take a blank card, as on a full disk. The trial file loses its name at once, so an empty tmp- file is only left if the program is stopped in that instant or the disk fails to remove it.
 - A card takes the lowest free number in its folder. A blank picture makes no card, and nor does the one that was last saved.
 - If a card can't be saved, starting afresh is refused. At the end, the card is printed instead and the exit code is 1. Ctrl-C exits with 130.
 - Ctrl-C and the signals that ask a program to stop wait for the last save, however long it takes. But after a signal, the screen has only a minute to close.

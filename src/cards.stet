@@ -1,7 +1,19 @@
 // Saves pictures as cards, which are numbered files in one folder.
+import file_changes
 import io
 import ./app { App }
 import ./art
+import ./picture { Picture }
+
+// Makes the folder, and fails unless it can take a card. The trial file has no name, so it takes no
+// card's number, meets no other painter's, and is gone once it's closed.
+pub fn try_folder(folder: Path) {
+  io.make_folders(folder)
+  _ = io.list_names(folder)  // A save needs these to number its card.
+  trial = file_changes.create_unnamed(folder)
+  trial.add(art.card(Picture.blank(:flower)))
+  trial.close()
+}
 
 // Saves the picture, unless it's blank or was the last one saved.
 pub fn save_if_new(edit state: App, folder: Path) {

@@ -6,9 +6,10 @@ import ./app { App }
 import ./art
 import ./main
 
-// Draws one stroke, and then plays `ending` on a disk whose first write stalls.
+// Draws one stroke, and then plays `ending` on a disk that stalls at the card's write. That's the
+// second, after the trial of the folder.
 fn with_slow_disk(stall_ms: Int, ending: fn(HostProcess)) {
-  simulate(replay: "slow(Disk.write_at, 1, {stall_ms}ms)", () => {
+  simulate(replay: "slow(Disk.write_at, 2, {stall_ms}ms)", () => {
     scenarios.run(main.main, autostart: false, () => ending(start_and_draw()))
   })
 }

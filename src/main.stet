@@ -2,6 +2,7 @@
 //
 // Runs the drawing table on the terminal, and saves the picture however that ends.
 import cli
+import file_changes
 import io
 import screen_io { ScreenIo }
 import sockets
@@ -14,8 +15,15 @@ import ./cards
 import ./pauses { Pauses }
 import ./view
 
-// Nothing can replace or remove a card.
-claim never uses files except [io.make_folders, io.list_names, io.save_new]
+// Nothing can replace or remove a card. The only file that's ever open is a trial with no name.
+claim never uses files except [
+  io.make_folders,
+  io.list_names,
+  io.save_new,
+  file_changes.create_unnamed,
+  io.File.add,
+  io.File.close,
+]
 
 // Nothing else can call a picture saved.
 claim never uses App.note_saved except [cards.save_if_new]
@@ -61,6 +69,9 @@ fn main() -> u8 {
     every run_on_screen(closed, _) returned _ { kept.drawing == closed.drawing }
   }
 
+  // The table only opens on a folder that has taken a trial card.
+  claim before run_on_screen(_, opened) { cards.try_folder(opened) returned _ }
+
   // This call starts a countdown, and its signal takes the place of the exit code.
   claim before Signals.exit_with_signal(_) { keep_picture returned true }
 
@@ -68,7 +79,7 @@ fn main() -> u8 {
   folder: Path = if options.folder is some(named) { named.path() } else { "cards" }
 
   // It's kinder to find a bad folder now than after the painter has spent their strength.
-  io.make_folders(folder) catch e { return io.report(1, "painter: can't keep cards there: {e}") }
+  cards.try_folder(folder) catch e { return io.report(1, "painter: can't keep cards there: {e}") }
 
   // Once the terminal is put back, a Ctrl-C that's still held is a signal. The screen takes these
   // while it's open, and after that they're left unread, so that none can cut the last save short.

@@ -73,13 +73,14 @@ test "the picture is saved after a signal, and an older card is left alone" {
 
 type StallMs = Int where 1 <= it <= 10_000
 
+// The card's write is the second, after the trial of the folder.
 test "a key that's held through a slow save picks once" (stall: StallMs) {
   switch = each(" ", "\r")
   Stdin.after(1s, "3f\t\t")  // The light is on Save and start afresh.
   Stdin.after(2s, switch)
   for repeat in 0..stall / 200 + 3 { Stdin.after(2500ms + 200ms * repeat, switch) }
   Stdin.after(20s, "\x03")
-  expect simulate(replay: "slow(Disk.write_at, 1, {stall}ms)", () => main()) == 130
+  expect simulate(replay: "slow(Disk.write_at, 2, {stall}ms)", () => main()) == 130
 
   // A stroke on the new sheet would have made a second card.
   expect Fs.files.keys() == ["cards/card-001.txt"]
@@ -138,15 +139,22 @@ test "the light waits while a card is saved" {
   Stdin.after(2s, " ")
   Stdin.after(9s, " ")  // The new sheet has been showing for 2 s.
   Stdin.after(20s, "\x03")
-  expect simulate(replay: "slow(Disk.write_at, 1, 5s)", () => main()) == 130
+  expect simulate(replay: "slow(Disk.write_at, 2, 5s)", () => main()) == 130
   expect Fs.files["cards/card-002.txt"] == card_after([:up])
 }
 
 test "a card that can't be saved is printed" {
   run_as_written()
-  Fs.free_bytes = 0
   Stdin.after(1s, each("6fq", "6\x03"))
-  expect main() == 1 and Stdout.out.contains(card_after([:right]))
+  (exit_code, _) = tasks.all(
+    () => main(),
+    () => {
+      _ = tasks.sleep(500ms)  // The table is open by now.
+      Fs.free_bytes = 0
+    },
+  )
+
+  expect exit_code == 1 and Stdout.out.contains(card_after([:right]))
 }
 
 test "a folder that can't be made is reported before any drawing" {
@@ -158,7 +166,7 @@ test "a folder that can't be made is reported before any drawing" {
 fn start_with_one_card() { Fs.files["cards/card-001.txt"] = copy "older".bytes }
 
 fn has_just_that_card() -> Bool {
-  Fs.files.keys() == ["cards/card-001.txt"] and Fs.files["cards/card-001.txt"] == "older"
+  io.list_names("cards") == ["card-001.txt"] and Fs.files["cards/card-001.txt"] == "older"
 }
 
 test "a folder that may only be read is refused before the table opens" {
@@ -191,6 +199,7 @@ test "whatever a folder's permissions and room, the table only opens if the card
   Fs.free_bytes = room
   Stdin.after(1s, "6fq")
   exit_code = main()
+  file_details.chmod("cards", 0o700)
   if rights == 7 and room == 1 << 20 {
     expect exit_code == 0 and Fs.files["cards/card-002.txt"] == card_after([:right])
   } else {
