@@ -165,10 +165,11 @@ fn Picture.twin_at(self, spot: Dot) -> List<Dot> {
 
   var found: List<Dot> = [spot], seen = Set.of([spot]), done = 0
   while done < found.size {
+    // What's found hangs together, and has all that's clear beside the dots that are done.
     invariant found[0] == spot and is_one_piece(found)
+    invariant every i in 0..done { @is_hemmed_in(found, found[i]) }
     invariant every dot: Dot { seen.has(dot) == found.has(dot) }
     invariant every dot in found { dot == spot or @at(dot) is not :ink }
-    invariant every i in 0..done { @is_hemmed_in(found, found[i]) }
 
     fresh = neighbors(found[done]).filter(next => not seen.has(next) and @at(next) is not :ink)
     proof piece_grows(self, found, done, fresh)

@@ -386,7 +386,6 @@ proof fn joined_to_first(picture: Picture, piece: [Dot], i: Int) {
   claim picture.are_joined(piece[0], piece[i])
   decreases i
 
-  joined_to_itself(picture, piece[0])
   prove every j in 0..i {
     if grid.are_beside(piece[j], piece[i]) { picture.are_joined(piece[0], piece[i]) }
   } by {
