@@ -21,7 +21,7 @@ None.
 - A line through a colored shape leaves both parts colored.
 - My own strokes are the dots that the lowered pen really passed over, without their copies or any that were undone. My own twin of a shape is the one, as they lie on the sheet, with the most dots just above, below, left or right of them.
 - If twins tie, my own is the one that has the dot nearest the center. If that's a tie too, it's the higher of those dots, and then the one further left.
-- No color has a spot in my own twin, as a color does. Later strokes, undo, redo and changes of pattern never move a spot.
+- Picking *No color* puts a spot in my own twin, as any color does. Later strokes, undo, redo and changes of pattern never move a spot.
 - Picking the color that a shape already shows makes a mark only if my own twin lacks that color in another pattern where it's still a shape. Undoing that mark changes nothing in this pattern.
 - The background is a shape too. Hops go from the center outward, by each shape's nearest twin, and coloring starts at the first shape with no color.
 - Undo takes back a stroke, a move of the lifted pen or a color, but not a change of pattern. A new mark ends the chance to redo.
