@@ -12,11 +12,14 @@ None.
 6. A slip costs me nothing: however long I hold a key down, it picks one choice at most, and a stroke or a color can be undone. The limit is a keyboard that waits 0.75 s or more before it starts to repeat, where a held key counts twice.
 7. My picture isn't lost when I finish, and no card is ever written over or removed.
 8. A color that I put on a shape stays with my own twin of it, in every pattern where that twin is still a shape, unless a later color lands there.
+9. A piece comes back exactly as I left it, undo and redo included, unless I was told that it wasn't being kept. On a healthy disk, a kill or a power cut loses only the last second, and never leaves half a change.
+10. No table ever writes over another's work, or over a file that can't be read as a piece. The program never removes a piece.
+11. I can reach every piece with the single key, with no deadline.
 
 ## Other rules
 - The sheet is 41 dots square, and borders and wallpapers repeat every 16 dots.
 - Patterns have half and quarter turns only. Thirds and sixths can't be exact on square dots, and exact copies matter more.
-- A piece starts as a Flower rosette, with the pen down at the center.
+- A table's first sheet is a Flower rosette, with the pen down at the center.
 - A stroke is 2, 4 or 8 dots long, and stops early at the edge of the paper.
 - A line through a colored shape leaves both parts colored.
 - My own strokes are the dots that the lowered pen really passed over, without their copies or any that were undone. My own twin of a shape is the one, as they lie on the sheet, with the most dots just above, below, left or right of them.
@@ -28,13 +31,23 @@ None.
 - The light stays 2 s on each choice at first, and 1 s longer after a press. It can be made as slow as you like, but no faster than 1 s.
 - The single key is ignored within 0.75 s of the last press that counted, or 0.25 s of its last repeat, whatever came between. Space and Enter share that timing, and the light waits while either is held.
 - Every other key that picks a choice is ignored within the same times, unless another key came between, even if its first press opened another page. Being ignored changes nothing. Keys that only move the light count every time.
-- The time that a save or a slow terminal's redraw takes doesn't count as a pause between presses, or toward the light's time on a choice.
+- The time that the table waits for a save, the shelf or a slow terminal's redraw doesn't count as a pause between presses, or toward the light's time on a choice.
 - A letter is the same key with Shift or Caps Lock. An arrow and its digit are different keys, and a key that does nothing still counts as one that came between. A line feed that follows Enter is part of that Enter.
 - A Tab, Up or Down that only brings the light back counts as moving it by hand.
 - A shortcut or a rest puts the light out. The next press only brings it back.
 - A folder is refused at the start if it can't be made or listed, or can't take a blank card, as on a full disk. The trial file loses its name at once, so an empty tmp- file is only left if the program is stopped in that instant or the disk fails to remove it.
 - A card takes the lowest free number in its folder. A blank picture makes no card, and nor does the one that was last saved.
-- If a card can't be saved, starting afresh is refused. At the end, the card is printed instead and the exit code is 1. Ctrl-C exits with 130.
-- Ctrl-C and the signals that ask a program to stop wait for the last save, however long it takes. But after a signal, the screen has only a minute to close.
-- A forced kill or a power cut loses whatever wasn't yet saved as a card.
+- A reopened piece looks for its card each time one is due. It makes none if its picture is on its own last card or the table's, and a file of that name still holds just that text.
+- If a card can't be saved, starting afresh and opening another piece are refused. At the end, the card is printed instead and the exit code is 1. Ctrl-C exits with 130.
+- Ctrl-C and the signals that ask a program to stop wait for the last card, however long it takes. But after a signal, the screen has only a minute to close.
 - While the window is too small, the light waits and only Ctrl-C, Ctrl-Z and Ctrl-L work. A key that's held through that is still one press.
+- A sheet becomes a piece at its first line or color, and stays one. A change is any difference in its pattern, its marks, what can be redone, the pen or the stroke's length. Opening it and making its card aren't changes.
+- A piece is kept at each change, while the keys go on working. The table only waits for that when I leave the piece, open the shelf, suspend with Ctrl-Z or close. A try that takes over 15 s has failed.
+- If the last try on leaving a piece fails, I still leave it, and the bottom line says `The piece you left wasn't kept:` and why. It isn't tried again.
+- If a piece is kept and only the note of its last card can't be written, nothing is said. It may make a second card another day.
+- A piece's file takes the lowest free number, as in pieces/piece-001. It can be renamed.
+- If another table has changed my piece's file, or it's damaged, my version becomes a new piece at my next change. So it does when I leave it or open the shelf, if I changed it since I opened it.
+- A piece that's cleared away by hand while it's on a table stays away, unless it's changed again.
+- The shelf's order and dates go by the computer's clock at each piece's last change. If the time zone isn't known, dates are in UTC.
+- Folders and hidden files in `pieces` are neither listed nor counted. If `pieces` can't be listed, the table still opens, and the bottom line says why.
+- The bottom line says first that the piece isn't being kept, then what can't be read, and then what the last choice did. Whatever doesn't fit goes under the choices.
