@@ -6,14 +6,8 @@ import ./drawing { Drawing, Mark }
 import ./grid { Direction, Dot, Stroke }
 import ./light { Light }
 import ./picture { Color, Picture }
+import ./piece { Length, Piece }
 import ./presses { LastPick, Presses }
-
-// Every length is even, so that slanting lines always cross on a dot.
-pub table Length | steps: Size {
-  short          | 2
-  medium         | 4
-  long           | 8
-}
 
 // How long the light stays on each choice. Any less, and it would outrun a press's settling time.
 pub type Pace = Duration where it >= fastest_pace, "must be 1s or more"
@@ -53,6 +47,10 @@ pub type App {
   claim every method except [note_saved] { @last_card == old @last_card }
 
 pub fn App.new(pace: Pace = usual_pace) -> App { App { drawing: Drawing.new(:flower), pace } }
+
+pub fn App.piece(self) -> Piece {
+  Piece { drawing: @drawing, is_pen_down: @is_pen_down, length: @length }
+}
 
 // How long after `waiting_since` the light moves on.
 pub fn App.dwell(self) -> Duration {

@@ -4,6 +4,7 @@
 // pattern can't damage it.
 part color_proof
 
+import bytes { Bytes }
 import ./grid { Dot, Stroke }
 import ./picture { Color, Paint, Picture }
 import ./symmetry { Pattern }
@@ -18,6 +19,8 @@ pub type Drawing {
   pub readonly marks: List<Mark> = [],
   pub readonly undone: List<Mark> = [],
 }
+
+pub Drawing is Bytes
 
 pub fn Drawing.new(pattern: Pattern) -> Drawing { Drawing { pattern } }
 
