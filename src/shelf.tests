@@ -1,0 +1,113 @@
+import sim
+import system { FakeDisk }
+import tasks
+import ./app { App }
+import ./grid { Direction }
+
+with Fs, Disk, FileInfo, FileControl = FakeDisk.new()
+
+// Each stroke takes a second.
+fn strokes(directions: [Direction]) -> Record {
+  var state = App.new()
+  for direction in directions { state.choose(:stroke(direction)) }
+  Record {
+    version: Version { piece: state.piece(), changed: Moment.from_seconds(directions.size) },
+  }
+}
+
+// What the files hold, by name.
+fn on_shelf() -> List<Record?> {
+  names = io.list_names("ward/pieces").filter(name => name.starts_with("piece-"))
+  names.map(name => piece.decode(Fs.files["ward/pieces/{name}"]))
+}
+
+const first_file = "ward/pieces/piece-001"
+const cross: Record = strokes([:right])
+const up: Record = strokes([:right, :up])
+const down: Record = strokes([:right, :down])
+
+fn drawn(record: Record) -> Place {
+  var place = Place.new()
+  place.keep("ward", record)
+  place
+}
+
+fn reopened(record: Record) -> Place { Place.of("piece-001", record.version) }
+
+test "a piece stays in one file as it changes, and another piece gets another" {
+  var place = drawn(cross)
+  place.keep("ward", up)
+  _ = drawn(cross)
+  expect on_shelf() == [up, cross] and place.has_kept(up.version)
+  expect io.list_names("ward/pieces") == ["piece-001", "piece-002"]
+}
+
+test "tables that change a piece at once each keep their version" {
+  _ = drawn(cross)
+  Fs.supports_links = each(true, false)
+  Fs.supports_new_renames = Fs.supports_links
+  versions = [up, down, strokes([:right, :left])]
+  simulate(only: [:slow], () => tasks.each_index(3, i => {
+    var place = reopened(cross)
+    place.keep("ward", versions[i])
+  }))
+
+  expect on_shelf().size == 3 and versions.all(version => on_shelf().has(version))
+}
+
+test "a table's version is rescued if another table went on from it" {
+  var first = drawn(cross), second = reopened(cross)
+  second.keep("ward", up)
+  first.keep("ward", cross)
+  first.keep("ward", cross)
+  expect on_shelf() == [up, cross]
+}
+
+test "a table that only looked at a piece writes nothing" {
+  var first = drawn(cross), second = reopened(cross)
+  first.keep("ward", up)
+  second.keep("ward", cross)
+  expect on_shelf() == [up]
+}
+
+test "a file that's damaged under a table is left alone, and the piece gets another" {
+  var place = drawn(cross)
+  Fs.files[first_file] = copy "hello".bytes
+  latest = each(cross, up)
+  place.keep("ward", latest)
+  expect on_shelf() == [none, latest] and Fs.files[first_file] == "hello"
+}
+
+test "a piece that was cleared away only comes back if it's changed" {
+  var place = drawn(cross)
+  io.remove(first_file)
+  place.keep("ward", cross)
+  expect on_shelf().is_empty()
+  place.keep("ward", up)
+  expect on_shelf() == [up]
+}
+
+test "whatever the disk does, a piece that's called kept lasts, and no file holds half of one" {
+  var place = Place.new()
+  simulate(
+    () => for record in [cross, up] {
+      place.keep("ward", record) catch _ {}
+    }
+  )
+  Disk.restart(Sim.below(9))
+  left = on_shelf() catch io.Error { reason: :missing, .. } { [] }
+  expect left == [up] or (not place.has_kept(up.version) and (left == [cross] or left.is_empty()))
+}
+
+test "a try that works after any failure leaves one file, which lasts" {
+  var place = Place.new()
+  simulate(
+    () => for record in [cross, up] {
+      place.keep("ward", record) catch _ {}
+    }
+  )
+  latest = each(up, down)
+  place.keep("ward", latest)
+  Disk.restart(Sim.below(9))
+  expect on_shelf() == [latest]
+}
