@@ -23,6 +23,10 @@ pub data Card { name: Text, picture: Picture }
 
 pub type App {
   pub readonly drawing: Drawing,
+
+  // This goes up whenever another sheet takes the place of the one on the table.
+  pub readonly sheet_number: Size = 0,
+
   pub light: Light = Light.new(),
   pub readonly is_pen_down: Bool = true,
   pub readonly length: Length = :medium,
@@ -213,6 +217,7 @@ fn App.start_new_sheet(edit self) {
   }
 
   @notice = @card_notice() else ""
+  @sheet_number += 1
   @drawing = Drawing.new(@drawing.pattern)
   @is_pen_down = true
   @open(:draw)

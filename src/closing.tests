@@ -7,9 +7,9 @@ import ./art
 import ./main
 
 // Draws one stroke, and then plays `ending` on a disk that stalls at the card's write. That's the
-// second, after the trial of the folder.
+// third, after the trial of the folder and the piece.
 fn with_slow_disk(stall_ms: Int, ending: fn(HostProcess)) {
-  simulate(replay: "slow(Disk.write_at, 2, {stall_ms}ms)", () => {
+  simulate(replay: "slow(Disk.write_at, 3, {stall_ms}ms)", () => {
     scenarios.run(main.main, autostart: false, () => ending(start_and_draw()))
   })
 }

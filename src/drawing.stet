@@ -81,6 +81,9 @@ pub fn Drawing.switch_to(edit self, pattern: Pattern) {
   @pattern = pattern
 }
 
+// Whether there's a line or a color. A move of the lifted pen is neither.
+pub fn Drawing.is_begun(self) -> Bool { @marks.any(mark => mark is :line(_) | :fill(_, _)) }
+
 // The pen is where its last stroke ended, so an undo takes it back too.
 pub fn Drawing.pen(self) -> Dot {
   claim result == pen_after(@marks)

@@ -6,12 +6,14 @@ import file_changes
 import io
 import screen_io { ScreenIo }
 import sockets
+import tasks
 import terminal
 import unix { SignalKind }
 import extra/term_ui as ui
 import ./app { App, Pace }
 import ./art
 import ./cards
+import ./keeper { Keeper }
 import ./pauses { Pauses }
 import ./view
 
@@ -23,6 +25,8 @@ claim never uses files except [
   file_changes.create_unnamed,
   io.File.add,
   io.File.close,
+  file_changes.snapshot,
+  file_changes.Snapshot.replace_if_unchanged,
 ]
 
 // Nothing else can call a picture saved.
@@ -43,16 +47,19 @@ const time_to_stop = 1m
 // Returns the exit code, and the signal that stopped it, if one did.
 fn run_on_screen(edit state: App, folder: Path) -> (u8, SignalKind?) {
   options = ui.Options { uses_mouse: false }
-  (ending, received) = terminal.full_screen(time_to_stop, screen => {
-    with Pauses = pauses.Stopwatch.new(), ScreenIo = screen.io() {
-      // allow(unused-provider): the stopwatch has to read the real clock
-      with Clock = pauses.PausingClock {}, ScreenIo = pauses.PausingScreen {} {
-        ui.run(edit state, options, (edit draft, edit provider) => with ui.View = edit provider {
-          view.show(edit draft, folder)
-        })
-      }
-    }
-  })
+  (ending, received) = with Pauses = pauses.Stopwatch.new() {
+    tasks.cancel_when(
+      () => terminal.full_screen(time_to_stop, screen => with ScreenIo = screen.io() {
+        // allow(unused-provider): the stopwatch has to read the real clock
+        with Clock = pauses.PausingClock {}, ScreenIo = pauses.PausingScreen {} {
+          ui.run(edit state, options, (edit draft, edit provider) => with ui.View = edit provider {
+            view.show(edit draft, folder)
+          })
+        }
+      }),
+      () => keeper.keep_up(folder),
+    )
+  }
 
   match ending {
     :quit => (0, received)
@@ -83,13 +90,14 @@ fn main() -> u8 {
 
   // Once the terminal is put back, a Ctrl-C that's still held is a signal. The screen takes these
   // while it's open, and after that they're left unread, so that none can cut the last save short.
-  sockets.receive_signals([:int, :term, :hup, :quit], _ => {
+  sockets.receive_signals([:int, :term, :hup, :quit], _ => with Keeper = keeper.Desk.new() {
     var state = App.new(options.pace)
     (exit_code, received) = run_on_screen(edit state, folder) catch e {
       (io.report(1, "painter: can't use the terminal: {e}"), none)
     }
 
-    if not keep_picture(edit state, folder) { return 1 }
+    has_card = keep_picture(edit state, folder)
+    if not keep_piece(state, folder) or not has_card { return 1 }
     if received is some(signal) { Signals.exit_with_signal(signal) }
     exit_code
   })
@@ -115,4 +123,12 @@ fn keep_picture(edit state: App, folder: Path) -> Bool {
   }
 
   true
+}
+
+// Makes the last try to keep the piece. Returns false if that fails.
+fn keep_piece(state: App, folder: Path) -> Bool {
+  Keeper.note(state, Clock.now())
+  reason = keeper.keep_now(folder) else return true
+  _ = io.report(1, "painter: this piece isn't being kept: {reason}")
+  false
 }

@@ -73,17 +73,18 @@ test "the picture is saved after a signal, and an older card is left alone" {
 
 type StallMs = Int where 1 <= it <= 10_000
 
-// The card's write is the second, after the trial of the folder.
+// The card's write is the third, after the trial of the folder and the piece.
 test "a key that's held through a slow save picks once" (stall: StallMs) {
   switch = each(" ", "\r")
   Stdin.after(1s, "3f\t\t")  // The light is on Save and start afresh.
   Stdin.after(2s, switch)
   for repeat in 0..stall / 200 + 3 { Stdin.after(2500ms + 200ms * repeat, switch) }
   Stdin.after(20s, "\x03")
-  expect simulate(replay: "slow(Disk.write_at, 2, {stall}ms)", () => main()) == 130
+  expect simulate(replay: "slow(Disk.write_at, 3, {stall}ms)", () => main()) == 130
 
-  // A stroke on the new sheet would have made a second card.
-  expect Fs.files.keys() == ["cards/card-001.txt"]
+  // A stroke on the new sheet would have made a second card, and a second piece.
+  expect Fs.files.keys().sorted() == ["cards/card-001.txt", "cards/pieces/piece-001"]
+  expect Disk.write_at.calls[2].args.data == card_after([:down_right])
 }
 
 type Redraw = Int where 0 <= it <= 3
@@ -139,7 +140,7 @@ test "the light waits while a card is saved" {
   Stdin.after(2s, " ")
   Stdin.after(9s, " ")  // The new sheet has been showing for 2 s.
   Stdin.after(20s, "\x03")
-  expect simulate(replay: "slow(Disk.write_at, 2, 5s)", () => main()) == 130
+  expect simulate(replay: "slow(Disk.write_at, 3, 5s)", () => main()) == 130
   expect Fs.files["cards/card-002.txt"] == card_after([:up])
 }
 
@@ -186,7 +187,7 @@ test "trying the folder leaves nothing behind, and uses up no card number" {
   Stdin.after(1s, "fq")
   expect main() == 0 and has_just_that_card()
   Stdin.after(10s, "6fq")
-  expect main() == 0 and io.list_names("cards") == ["card-001.txt", "card-002.txt"]
+  expect main() == 0 and io.list_names("cards") == ["card-001.txt", "card-002.txt", "pieces"]
   expect Fs.files["cards/card-001.txt"] == "older"
   expect Fs.files["cards/card-002.txt"] == card_after([:right])
 }

@@ -1,12 +1,14 @@
 // What each key does.
 part reach_proof
 
+import system { FsError }
 import extra/term_ui as ui
 import extra/tui { Key }
 import ./app { App }
 import ./cards
 import ./choices { Choice, Page }
 import ./grid { Direction }
+import ./keeper { Keeper }
 import ./pauses
 import ./presses { LastPick }
 import ./screen
@@ -54,6 +56,9 @@ fn handle_keys(edit state: App, folder: Path, has_room: Bool) {
     // With Ctrl or Alt it isn't ours, but it's still another key.
     if mods is not :plain | :shift {
       state.last_pick = LastPick.new()
+
+      // A program that's suspended can't finish keeping its piece.
+      if key is :char('z') and mods is :ctrl { _ = keep_now(folder) }
       return false
     }
 
@@ -84,7 +89,9 @@ fn carry_out(edit state: App, choice: Choice, folder: Path) {
   claim (ui.quit called) == (choice is :quit)
 
   if choice is :save | :new_sheet and not save_card(edit state, folder) { return }
+  if choice is :new_sheet { _ = keep_now(folder) }
   state.choose(choice)
+  Keeper.note(state, Clock.now())
 
   // main saves the card, as it does however the program ends.
   if choice is :quit { ui.quit() }
@@ -99,6 +106,11 @@ fn save_card(edit state: App, folder: Path) -> Bool {
   }
 
   true
+}
+
+fn keep_now(folder: Path) -> FsError? {
+  _pause = pauses.pause()
+  keeper.keep_now(folder)
 }
 
 // Returns the choice that a key picks, if any. Every one comes from a page, so the single key can

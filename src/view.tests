@@ -5,7 +5,10 @@ import ./grid { Dot }
 import ./picture { Color }
 import ./symmetry { Pattern }
 
-with Fs, Disk, FileInfo, FileControl = FakeDisk.new(), pauses.Pauses = pauses.Stopwatch.new()
+// No task keeps up with the changes here, so a piece is only kept when the table waits for that.
+with Fs, Disk, FileInfo, FileControl = FakeDisk.new(),
+  pauses.Pauses = pauses.Stopwatch.new(),
+  Keeper = keeper.Desk.new()
 
 const up = "\x1b[A"
 const down = "\x1b[B"

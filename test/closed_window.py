@@ -30,7 +30,8 @@ def card_after(folder, end):
             raise AssertionError("it kept running with no terminal")
         time.sleep(0.05)
 
-    assert os.listdir(folder) == ["card-001.txt"]
+    assert sorted(os.listdir(folder)) == ["card-001.txt", "pieces"]
+    assert os.listdir(f"{folder}/pieces") == ["piece-001"]
     with open(f"{folder}/card-001.txt", "rb") as card:
         return card.read()
 

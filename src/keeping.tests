@@ -1,0 +1,122 @@
+// These tests run the real main in a scene, where it can be killed and the power can fail.
+import tasks
+import server/scenarios { main_host, read_file }
+import ./app { App }
+import ./art
+import ./choices { Choice }
+import ./piece { Piece }
+import ./scene { count, finish, kill, names_in, pieces, play, start, type_keys, visit }
+
+fn piece_after(chosen: [Choice]) -> Piece {
+  var state = App.new()
+  for choice in chosen { state.choose(choice) }
+  state.piece()
+}
+
+test "a sheet with no line and no color leaves the folder empty" with scenarios {
+  play(() => {
+    visit("l 6 e c 0")
+    expect names_in("cards").is_empty()
+  })
+}
+
+test "a piece stays one when it's all undone, and even when that can't be redone" with scenarios {
+  play(() => {
+    visit("6 u l 8 f n")
+    expect pieces() == [piece_after([:lift_pen, :stroke(:up)])]
+  })
+}
+
+test "each kind of change is kept within a second, with no press" with scenarios {
+  (keys, last) = each(
+    ("8", Choice.stroke(:up)),
+    ("c 4", Choice.paint(:gold)),
+    ("u", Choice.undo),
+    ("l", Choice.lift_pen),
+    ("e", Choice.change_length),
+    ("p \t \r \t \r", Choice.switch_to(:pinwheel)),
+  )
+
+  play(() => {
+    type_keys(start(), "6 {keys}")
+    scenarios.power_loss()
+    expect pieces() == [piece_after([:stroke(:right), last])]
+  })
+}
+
+test "keys that come all at once are kept, however the piece is left" with scenarios {
+  ending = each("fq", "fnfq", "\x03", "\x1a")
+  play(() => {
+    table = start()
+    type_keys(table, "68{ending}")
+    expect pieces() == [piece_after([:stroke(:right), :stroke(:up)])]
+    kill(table)
+  })
+}
+
+test "a kill or a power cut at any moment leaves a whole version" with scenarios {
+  strokes: List<Choice> = [:stroke(:right), :stroke(:up)]
+  play(() => {
+    table = start()
+    type_keys(table, "6")
+    simulate(only: [:crash, :power_loss], () => type_keys(table, "8"))
+    expect pieces() == [piece_after(strokes)] or pieces() == [piece_after(strokes[..1])]
+    table.signal(:kill)
+  })
+}
+
+type StallMs = Int where 1 <= it <= 10_000
+
+test "a key that's held picks once, even if keeping the piece holds up the whole table" (
+  stall: StallMs,
+) with scenarios {
+  simulate(replay: "slow(Disk.write_at, 2, {stall}ms)", () => play(() => {
+    table = start()
+    table.type_text("6")
+    for _ in 0..30 {
+      _ = tasks.sleep(100ms)
+      table.type_text("6")
+    }
+
+    _ = tasks.sleep(11s)
+    type_keys(table, "6")
+    finish(table)
+    expect pieces() == [piece_after([:stroke(:right), :stroke(:right)])]
+  }))
+}
+
+test "while the shelf's disk hangs, keys show at once and keep their timing" with scenarios {
+  play(() => {
+    table = start()
+    type_keys(table, "6")
+    scenarios.set_disk_fault(:stalled("cards/pieces"))
+    type_keys(table, "6 6 l")
+    expect scene.shows(table, "Lower the pen")
+    scenarios.set_disk_fault(:ok)
+    _ = tasks.sleep(1s)
+    kill(table)
+    expect pieces() == [piece_after(List.filled(3, Choice.stroke(:right)) + [:lift_pen])]
+  })
+}
+
+test "a signal that comes while a piece is being left doesn't lose it" with scenarios {
+  simulate(replay: "slow(Disk.write_at, 2, 5s)", () => play(() => {
+    table = start()
+    type_keys(table, "6 8 fn")
+    table.signal(:term)
+    expect table.wait_for_exit(1m) is not none
+    expect pieces() == [piece_after([:stroke(:right), :stroke(:up)])]
+  }))
+}
+
+test "if the last try fails, the card is saved, and the exit code is 1" with scenarios {
+  play(() => {
+    scenarios.write_file("cards/pieces", "in the way")
+    table = start()
+    type_keys(table, each("6 f q", "6 \x03"))
+    expect table.wait_for_exit(1m) == 1
+    expect table.terminal_output().contains("painter: this piece isn't being kept: ")
+    expect read_file("cards/card-001.txt")
+      == art.card(piece_after([:stroke(:right)]).drawing.picture())
+  })
+}
