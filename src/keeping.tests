@@ -1,11 +1,12 @@
 // These tests run the real main in a scene, where it can be killed and the power can fail.
+import file_details
 import tasks
 import server/scenarios { main_host, read_file }
 import ./app { App }
 import ./art
 import ./choices { Choice }
 import ./piece { Piece }
-import ./scene { count, finish, kill, names_in, pieces, play, start, type_keys, visit }
+import ./scene { bottom_line, count, finish, kill, names_in, pieces, play, start, type_keys, visit }
 
 fn piece_after(chosen: [Choice]) -> Piece {
   var state = App.new()
@@ -118,5 +119,83 @@ test "if the last try fails, the card is saved, and the exit code is 1" with sce
     expect table.terminal_output().contains("painter: this piece isn't being kept: ")
     expect read_file("cards/card-001.txt")
       == art.card(piece_after([:stroke(:right)]).drawing.picture())
+  })
+}
+
+type Trouble = full | unwritable
+
+// Returns the reason that the table should give.
+fn set_trouble(trouble: Trouble, is_on: Bool) -> Str {
+  if trouble is :full {
+    main_host().edit_disk(disk => {
+      disk.free_bytes = if is_on { 0 } else { 1 << 30 }
+    })
+
+    return "the disk is full"
+  }
+
+  main_host().run_function(() => {
+    set_mode("cards/pieces", if is_on { 0o555 } else { 0o755 })
+    set_mode("cards/pieces/piece-001", if is_on { 0o444 } else { 0o644 })
+  })
+
+  "access is denied"
+}
+
+fn set_mode(path: Path, mode: Int) {
+  file_details.chmod(path, mode) catch e { panic("{e}") }
+}
+
+test "a stroke that can't be kept is drawn, and the bottom line says so until a try works"
+    with scenarios {
+  trouble = each(Trouble.all)
+  play(() => {
+    table = start()
+    type_keys(table, "6")
+    warning = "This piece isn't being kept: {set_trouble(trouble, true)}."
+    type_keys(table, "8")
+    expect bottom_line(table) == warning
+    type_keys(table, "m _ d")
+    expect bottom_line(table) == warning
+    _ = set_trouble(trouble, false)
+    type_keys(table, "l")
+    expect bottom_line(table) == ""
+    kill(table)
+    expect pieces() is [kept] and count(kept, :ink) == 45 and not kept.is_pen_down
+  })
+}
+
+test "leaving a piece tries again, and isn't refused if that fails" with scenarios {
+  is_mended = each(true, false)
+  play(() => {
+    table = start()
+    type_keys(table, "6")
+    _ = set_trouble(:unwritable, true)
+    type_keys(table, "8")
+    _ = set_trouble(:unwritable, not is_mended)
+    type_keys(table, "f n")
+    expect bottom_line(table)
+      == if is_mended {
+        "Your card is saved as card-001.txt."
+      } else {
+        "The piece you left wasn't kept: access is denied."
+      }
+
+    finish(table)
+    expect pieces() is [kept] and count(kept, :ink) == if is_mended { 45 } else { 17 }
+  })
+}
+
+test "a disk that has stopped answering is reported, and tried again at closing" with scenarios {
+  play(() => {
+    table = start()
+    type_keys(table, "6")
+    scenarios.set_disk_fault(:stalled("cards/pieces"))
+    type_keys(table, "8")
+    _ = tasks.sleep(15s)
+    expect bottom_line(table).starts_with("This piece isn't being kept: ")
+    scenarios.set_disk_fault(:ok)
+    finish(table)
+    expect pieces() == [piece_after([:stroke(:right), :stroke(:up)])]
   })
 }

@@ -49,6 +49,10 @@ pub fn frame(table: HostProcess) -> tui.Frame {
 
 pub fn shows(table: HostProcess, text: Str) -> Bool { frame(table).text().contains(text) }
 
+pub fn bottom_line(table: HostProcess) -> Text {
+  (frame(table).text().lines().get(23) else "").trim()
+}
+
 pub fn names_in(folder: Path) -> List<Text> {
   main_host().run_function(() => io.list_names(folder) catch e {
     if e.reason is :missing { [] } else { panic("it can't be listed: {e}") }

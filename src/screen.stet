@@ -1,5 +1,7 @@
-// What the screen shows: the picture, with the choices beside it and a notice below.
+// What the screen shows: the picture, with the choices beside it and notices below.
+import system { FsError }
 import extra/tui { Frame, Style }
+import unicode/wrapping
 import ./app { App }
 import ./art { Accents, Pixel }
 import ./choices { Choice }
@@ -28,7 +30,8 @@ const lit = Style { bold: true, reverse: true }
 
 pub fn has_room(columns: Int, rows: Int) -> Bool { columns >= min_columns and rows >= min_rows }
 
-pub fn draw(edit frame: Frame, state: App) {
+// `unkept` is why the piece isn't being kept, if it isn't.
+pub fn draw(edit frame: Frame, state: App, unkept: FsError? = none) {
   if not has_room(frame.columns, frame.rows) {
     frame.put(0, 0, "Please enlarge the window", plain)
     frame.put(0, 1, "to {min_columns} by {min_rows} or more.", plain)
@@ -46,8 +49,24 @@ pub fn draw(edit frame: Frame, state: App) {
     for run in runs { frame.append(run.text, run.style) }
   }
 
-  frame.put(left, top + rows.size, state.notice, strong)
-  draw_panel(edit frame, left + art.side * scale + gap, top, state)
+  (bottom_line, overflow) = fit(notices(state, unkept), frame.columns - left)
+  frame.put(left, top + rows.size, bottom_line, strong)
+  draw_panel(edit frame, left + art.side * scale + gap, top, state, overflow)
+}
+
+// The most pressing is first.
+fn notices(state: App, unkept: FsError?) -> List<Text> {
+  var all = List<Text>()
+  if unkept is some(reason) { all.push("This piece isn't being kept: {reason}.") }
+  if not state.notice.is_empty() { all.push(state.notice) }
+  all
+}
+
+// Returns a line with the first notice and as many more as fit, and then the rest.
+fn fit(notices: [Text], columns: Int) -> (Text, Text) {
+  var count = notices.size
+  while count > 1 and notices[..count].join(" ").char_count() > columns { count -= 1 }
+  (notices[..count].join(" "), notices[count..].join(" "))
 }
 
 fn accents(state: App, sheet: Picture) -> Accents {
@@ -107,7 +126,7 @@ fn mark_pen(edit shown: Accents, state: App) {
   }
 }
 
-fn draw_panel(edit frame: Frame, left: Int, top: Int, state: App) {
+fn draw_panel(edit frame: Frame, left: Int, top: Int, state: App, notice: Str) {
   pattern = state.preview().pattern
   frame.put(left, top, "Gentle Pattern Painter", strong)
   frame.put(left, top + 1, "{pattern.title} {pattern.family().name}", plain)
@@ -127,6 +146,11 @@ fn draw_panel(edit frame: Frame, left: Int, top: Int, state: App) {
     if choices.shortcut(choice) is some(key) {
       frame.put(left + panel_width - 2, row, "{key}", faint)
     }
+  }
+
+  below = top + 4 + state.light.page.choices().size
+  for row, line in wrapping.at_spaces(notice, F64(panel_width), word => F64(word.char_count())) {
+    frame.put(left, below + row, line, strong)
   }
 
   (first, second) = help(state.light.mode)

@@ -178,3 +178,16 @@ test "a gold triangle stays gold while another pattern is only lit" {
   expect shown[Dot { x: 6, y: 2 }.index()] == :numbered(art.shade(:gold))
   expect shown == colors_of(state.picture_after(:switch_to(pattern)))
 }
+
+test "a notice that doesn't fit beside the warning is shown in full, on the longest page" {
+  var state = after([:open(:color)]), frame = Frame.new((78, 24))
+  state.notice = "Your picture is still here, but it isn't saved: {FsError.missing}"
+  draw(edit frame, state, :full)
+  lines = frame.text().lines().map(line => copy line)
+  expect lines[23].trim() == "This piece isn't being kept: {FsError.full}."
+  expect lines[17..20]
+      .map(line => line.cut_text("█   ").1 else "")
+      .map(text => text.trim())
+      .join(" ")
+    == state.notice
+}

@@ -21,7 +21,8 @@ pub fn show(edit state: App, folder: Path) {
     handle_keys(edit state, folder, has_room)
     if has_room { run_light(edit state) }
 
-    ui.canvas((edit frame) => screen.draw(edit frame, state))
+    unkept = Keeper.problem()
+    ui.canvas((edit frame) => screen.draw(edit frame, state, unkept))
   })
 }
 
@@ -89,8 +90,9 @@ fn carry_out(edit state: App, choice: Choice, folder: Path) {
   claim (ui.quit called) == (choice is :quit)
 
   if choice is :save | :new_sheet and not save_card(edit state, folder) { return }
-  if choice is :new_sheet { _ = keep_now(folder) }
+  unkept = if choice is :new_sheet { keep_now(folder) } else { none }
   state.choose(choice)
+  if unkept is some(reason) { state.notice = "The piece you left wasn't kept: {reason}." }
   Keeper.note(state, Clock.now())
 
   // main saves the card, as it does however the program ends.
