@@ -1,10 +1,48 @@
 // The shelf, which is a subfolder with one file for each piece.
 //
-// Its calls on files are made by other threads, so that a slow disk doesn't hold up the keys.
+// While a piece is kept, other threads make the calls on files, so that the keys go on working.
 import cores
 import file_changes { Snapshot }
 import io
+import system
+import zone { Zone }
+import ./listing { Entry, Listing }
 import ./piece { Record, Version }
+
+// Reads every piece. `on_table` is where this table keeps its own.
+pub fn read(folder: Path, on_table: Place) -> Listing {
+  names = io.list_names(shelf_path(folder)) catch e {
+    return if e.reason is :missing { Listing.empty() } else { Listing.failed(e.reason) }
+  }
+
+  local = zone.local(system.time_zone()) catch _ { Zone.new_utc() }
+  var entries = List<Frozen<Entry>>(), unreadable = 0
+  for name in names {
+    // A save's draft is hidden, and so are the files that a file manager leaves.
+    if name.starts_with(".") { continue }
+    found = read_piece(folder, name) catch e {
+      if e.reason is :is_folder { continue }
+      none
+    }
+
+    if found is some(record) {
+      date = local.to_local(record.version.changed).date
+      is_on_table = on_table.name == name and on_table.ours.has(record.version)
+      entries.push(Frozen.of(Entry { name, record, date, is_on_table }))
+    } else {
+      unreadable += 1
+    }
+  }
+
+  Listing.of(entries, unreadable)
+}
+
+// Returns none if the file isn't a piece. A stray file may be huge, so its start is read first.
+fn read_piece(folder: Path, name: Str) -> Record? {
+  file = io.open(piece_path(folder, name))
+  if file.read_exact(0, piece.heading.size) != piece.heading { return none }
+  piece.decode(file.read_all())
+}
 
 // Where one table keeps one piece.
 pub type Place {

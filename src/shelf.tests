@@ -1,10 +1,11 @@
+import file_details
 import sim
-import system { FakeDisk }
+import system { FakeDisk, FakeEnv }
 import tasks
 import ./app { App }
 import ./grid { Direction }
 
-with Fs, Disk, FileInfo, FileControl = FakeDisk.new()
+with Fs, Disk, FileInfo, FileControl = FakeDisk.new(), Env = FakeEnv.new()
 
 // Each stroke takes a second.
 fn strokes(directions: [Direction]) -> Record {
@@ -110,4 +111,68 @@ test "a try that works after any failure leaves one file, which lasts" {
   place.keep("ward", latest)
   Disk.restart(Sim.below(9))
   expect on_shelf() == [latest]
+}
+
+fn listed(on_table: Place = Place.new()) -> Listing { read("ward", on_table) }
+
+fn changed_at(seconds: Int) -> Record {
+  Record { ..cross, version: Version { ..cross.version, changed: Moment.from_seconds(seconds) } }
+}
+
+type Second = Int where 0 <= it <= 5
+
+test "pages of eight show each piece once, the latest changed first, and then start again" (
+  seconds: List<Second>,
+) {
+  for second in seconds { _ = drawn(changed_at(second)) }
+  var pages = listed(), shown = List<Frozen<Entry>>()
+  for _ in 0..seconds.size.ceil_div(8) {
+    expect pages.shown_count() == min(8, seconds.size - shown.size)
+    for slot in 0..8 {
+      if pages.at(slot) is some(entry) { shown.push(entry) }
+    }
+
+    pages.show_older()
+  }
+
+  expect pages == listed() and pages.has_older() == (seconds.size > 8) and pages.warning() is none
+  expect shown.map(entry => entry.record) == seconds.sorted().reversed().map(at => changed_at(at))
+  expect Set.of(shown.map(entry => copy entry.name)).size == seconds.size
+}
+
+test "a piece's date is the local one" {
+  (setting, day) = each(("UTC", 2), ("JST-9", 2), ("EST5", 1), ("Nowhere/Known", 2))
+  Env.vars["TZ"] = setting
+  _ = drawn(changed_at(25 * 3600))
+  expect listed().entries is [entry] and entry.date.day == day
+}
+
+test "what can't be read as a piece is counted, but folders and hidden files aren't" {
+  _ = drawn(cross)
+  Fs.files["ward/pieces/my rose"] = up.encode()
+  Fs.files["ward/pieces/.DS_Store"] = []
+  Fs.files["ward/pieces/old/piece-001"] = up.encode()
+  Fs.files["ward/pieces/empty"] = []
+  expect listed().entries.map(entry => entry.record) == [up, cross]
+  expect listed().warning() == "1 piece can't be read."
+  Fs.files["ward/pieces/short"] = copy up.encode()[..50]
+  file_details.chmod(first_file, 0)
+  file_details.make_symlink("nowhere", "ward/pieces/link")
+  expect listed().entries.size == 1 and listed().warning() == "4 pieces can't be read."
+}
+
+test "a shelf that can't be listed isn't taken for an empty one" {
+  Fs.files["ward/pieces"] = []
+  expect listed().warning() == "The shelf can't be read: it isn't a folder."
+}
+
+test "a file is the table's own piece until another table changes it" {
+  _ = drawn(cross)
+  var mine = drawn(cross), theirs = Place.of("piece-002", cross.version)
+  Fs.free_bytes = 0
+  expect mine.keep("ward", up) fails io.Error { reason: :full, .. }
+  expect listed(mine).entries.map(entry => entry.is_on_table) == [true, false]
+  Fs.free_bytes = 1 << 20
+  theirs.keep("ward", down)
+  expect listed(mine).entries.all(entry => not entry.is_on_table)
 }
