@@ -5,6 +5,7 @@ import ./choices { Choice, Page }
 import ./drawing { Drawing, Mark }
 import ./grid { Direction, Dot, Stroke }
 import ./light { Light }
+import ./listing { Entry, Listing, Slot }
 import ./picture { Color, Picture }
 import ./piece { Length, Piece }
 import ./presses { LastPick, Presses }
@@ -26,6 +27,9 @@ pub type App {
 
   // This goes up whenever another sheet takes the place of the one on the table.
   pub readonly sheet_number: Size = 0,
+
+  // The piece as it was when it was taken from the shelf, if it was.
+  pub readonly reopened: Frozen<Entry>? = none,
 
   pub light: Light = Light.new(),
   pub readonly is_pen_down: Bool = true,
@@ -51,6 +55,16 @@ pub type App {
   claim every method except [note_saved] { @last_card == old @last_card }
 
 pub fn App.new(pace: Pace = usual_pace) -> App { App { drawing: Drawing.new(:flower), pace } }
+
+// The table starts on the shelf page if there's a piece to go on with.
+pub fn App.start_with(edit self, take pieces: Listing) {
+  if pieces.entries.is_empty() {
+    @notice = pieces.warning() else ""
+  } else {
+    @light.offer(pieces)
+    @open(:shelf)
+  }
+}
 
 pub fn App.piece(self) -> Piece {
   Piece { drawing: @drawing, is_pen_down: @is_pen_down, length: @length }
@@ -86,7 +100,8 @@ pub fn App.press(edit self, now: Duration) -> Choice? {
   @light.press()
 }
 
-// The caller saves the card before :save or :new_sheet, and ends the program after :quit.
+// The caller saves the card before :save or a choice that leaves the sheet, reads the shelf before
+// its page opens, and ends the program after :quit.
 pub fn App.choose(edit self, choice: Choice) {
   claim if choice is :open(page) { @light.page == page }
 
@@ -143,11 +158,22 @@ pub fn App.choose(edit self, choice: Choice) {
       }
   }
 
+  // A piece opens just as it was listed, and only in place of a picture that's blank or on a card.
+  claim if choice is :reopen(slot) {
+    @piece()
+      == if (old self).other_piece(slot) is some(entry) and (old self).has_nothing_to_lose() {
+        entry.record.version.piece
+      } else {
+        (old self).piece()
+      }
+  }
+
   // No other choice touches the drawing, or raises or lowers the pen, or changes a stroke's length.
-  claim choice is :stroke(_) | :paint(_) | :undo | :redo | :switch_to(_) | :new_sheet
+  claim choice is :stroke(_) | :paint(_) | :undo | :redo | :switch_to(_) | :new_sheet | :reopen(_)
     or @drawing == old @drawing
-  claim choice is :new_sheet or @is_pen_down == ((old @is_pen_down) != (choice is :lift_pen))
-  claim (@length != old @length) == (choice is :change_length)
+  claim choice is :new_sheet | :reopen(_)
+    or @is_pen_down == ((old @is_pen_down) != (choice is :lift_pen))
+  claim choice is :reopen(_) or (@length != old @length) == (choice is :change_length)
 
   @notice = ""
   match choice {
@@ -175,6 +201,8 @@ pub fn App.choose(edit self, choice: Choice) {
     :save => @notice = @card_notice() else "Draw or color something first."
     :new_sheet => @start_new_sheet()
     :quit => {}
+    :reopen(slot) => @reopen(slot)
+    :older_pieces => @light.show_older()
   }
 }
 
@@ -210,7 +238,30 @@ fn App.card_notice(self) -> Text? {
   if card.picture == @drawing.picture() { "Your card is saved as {card.name}." } else { none }
 }
 
+// Whether the choice puts another sheet in the place of this one.
+pub fn App.is_left_by(self, choice: Choice) -> Bool {
+  choice is :new_sheet or (choice is :reopen(slot) and @other_piece(slot) is not none)
+}
+
+// The piece that's listed in this slot, unless it's the one on the table.
+fn App.other_piece(self, slot: Slot) -> Frozen<Entry>? {
+  entry = try @light.pieces.at(slot)
+  if entry.is_on_table { none } else { entry }
+}
+
 fn App.start_new_sheet(edit self) {
+  @change_sheet(
+    Piece { drawing: Drawing.new(@drawing.pattern), is_pen_down: true, length: @length },
+    none,
+  )
+}
+
+fn App.reopen(edit self, slot: Slot) {
+  entry = @other_piece(slot) else return @open(:draw)
+  @change_sheet(entry.record.version.piece, copy entry)
+}
+
+fn App.change_sheet(edit self, piece: Piece, reopened: Frozen<Entry>?) {
   if @unsaved() is not none {
     @notice = "This picture isn't saved yet."
     return
@@ -218,13 +269,21 @@ fn App.start_new_sheet(edit self) {
 
   @notice = @card_notice() else ""
   @sheet_number += 1
-  @drawing = Drawing.new(@drawing.pattern)
-  @is_pen_down = true
+  @reopened = reopened
+  @drawing = piece.drawing
+  @is_pen_down = piece.is_pen_down
+  @length = piece.length
   @open(:draw)
 }
 
-// The drawing as it would be in the pattern that's lit, so that patterns can be tried on.
+// The drawing that picking this slot would leave on the table.
+pub fn App.drawing_in(self, slot: Slot) -> Drawing {
+  @other_piece(slot)?.record.version.piece.drawing else @drawing
+}
+
+// The piece that's lit, or the drawing as it would be in the pattern that's lit.
 pub fn App.preview(self) -> Drawing {
+  if @light.lit() is :reopen(slot) { return @drawing_in(slot) }
   var shown = copy @drawing
   if @light.lit() is :switch_to(pattern) { shown.switch_to(pattern) }
   shown

@@ -1,4 +1,7 @@
+import time
 import ./grid { Dot }
+import ./listing
+import ./piece { Record, Version }
 import ./plain { Painter }
 import ./symmetry { Pattern }
 
@@ -93,11 +96,20 @@ fn App.pick(edit self, edit now: Duration, choice: Choice) {
   panic("the light never came to it")
 }
 
+// Enough pieces for two pages, so that every slot is offered.
+fn full_shelf() -> Listing {
+  version = Version { piece: after([:stroke(:up)]).piece(), changed: Moment.epoch() }
+  date = time.date(version.changed)
+  entry = Entry { name: "piece", record: Record { version }, date, is_on_table: false }
+  Listing.of(List.filled(listing.page_size + 1, Frozen.of(entry)), 0)
+}
+
 test "after anything at all, the single key reaches any choice" (
   before: [Choice; 6],
   goal: Choice,
 ) {
   var app = after(before), now = 0s
+  app.light.offer(full_shelf())
   if app.light.page is not :menu { app.pick(edit now, :open(:menu)) }
   route: List<Page> = match goal {
     :stroke(_) | :lift_pen | :undo | :open(:menu) => [:draw]
@@ -105,6 +117,7 @@ test "after anything at all, the single key reaches any choice" (
     :open(:patterns(_)) => [:families]
     :switch_to(pattern) => [:families, :patterns(pattern.family())]
     :new_sheet | :quit => [:finish]
+    :reopen(_) | :older_pieces => [:shelf]
     else => []
   }
 

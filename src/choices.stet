@@ -1,9 +1,10 @@
 // Everything that the painter can ask for, and the pages that offer it.
 import ./grid { Direction }
+import ./listing { Listing, Slot }
 import ./picture { Color }
 import ./symmetry { Family, Pattern }
 
-pub type Page = draw | color | menu | families | patterns(Family) | finish
+pub type Page = draw | color | menu | families | patterns(Family) | finish | shelf
 
 pub type Choice =
   | stroke(Direction)
@@ -21,11 +22,13 @@ pub type Choice =
   | save
   | new_sheet
   | quit
+  | reopen(Slot)
+  | older_pieces
 
 pub type Choices = List<Choice> where it.size > 0
 
 // The light goes through these in order, starting at the first.
-pub fn Page.choices(self) -> Choices {
+pub fn Page.choices(self, pieces: Listing = Listing.empty()) -> Choices {
   match self {
     :draw => Direction.all.map(direction => Choice.stroke(direction))
       + [:lift_pen, :undo, :open(:color), :open(:menu)]
@@ -43,13 +46,21 @@ pub fn Page.choices(self) -> Choices {
       :change_length,
       :slower,
       :faster,
+      :open(:shelf),
     ]
     :families => Family.all.map(family => Choice.open(:patterns(family))) + [:open(:menu)]
     :patterns(family) => patterns_of(family) + [:open(:menu)]
 
     // The way back is first, so that a stray second press doesn't end the piece.
     :finish => [:open(:menu), :new_sheet, :quit]
+    :shelf => piece_choices(pieces) + [:new_sheet, :open(:menu)]
   }
+}
+
+fn piece_choices(pieces: Listing) -> List<Choice> {
+  var offered = List.filled_by(pieces.shown_count(), slot => Choice.reopen(slot))
+  if pieces.has_older() { offered.push(:older_pieces) }
+  offered
 }
 
 fn patterns_of(family: Family) -> List<Choice> {
@@ -86,17 +97,22 @@ pub table shortcut(choice: Choice) -> Char? {
   :open(:finish)                       => 'f'
   :new_sheet                           => 'n'
   :quit                                => 'q'
+  :open(:shelf)                        => 'g'
+  :reopen(slot)                        => Char(u8('1' + slot))
+  :older_pieces                        => 'o'
   :open(:patterns(_)) or :switch_to(_) => none
 }
 
 // The menu's shortcuts work on every page.
-pub fn Page.choice_for(self, key: Char) -> Choice? {
-  (@choices() + Page.menu.choices()).first_where(choice => shortcut(choice) == key)
+pub fn Page.choice_for(self, key: Char, pieces: Listing) -> Choice? {
+  (@choices(pieces) + Page.menu.choices()).first_where(choice => shortcut(choice) == key)
 }
 
 // Every page leads to the menu, and from there two more picks at most open a page with any choice.
+// The pieces depend on what's on the shelf, so they have a proof of their own.
 pub proof fn every_choice_can_be_reached(start: Page, choice: Choice) {
-  claim start is :menu or start.choices().has(:open(:menu))
+  require choice is not :reopen(_) | :older_pieces
+  claim every pieces: Listing { start is :menu or start.choices(pieces).has(:open(:menu)) }
   claim page_with(choice).choices().has(choice)
   claim is_near_menu(page_with(choice))
 
@@ -120,6 +136,7 @@ pub fn page_with(choice: Choice) -> Page {
     :open(:patterns(_)) => :families
     :switch_to(pattern) => :patterns(pattern.family())
     :new_sheet | :quit => :finish
+    :reopen(_) | :older_pieces => :shelf
     else => :menu
   }
 }
@@ -130,8 +147,8 @@ spec fn is_near_menu(page: Page) -> Bool {
     or (Page.menu.choices().has(:open(:families)) and Page.families.choices().has(:open(page)))
 }
 
-test "each shortcut on a page picks its own choice" (page: Page) {
-  for choice in page.choices() + Page.menu.choices() {
-    if shortcut(choice) is some(key) { expect page.choice_for(key) == choice }
+test "each shortcut on a page picks its own choice" (page: Page, pieces: Listing) {
+  for choice in page.choices(pieces) + Page.menu.choices() {
+    if shortcut(choice) is some(key) { expect page.choice_for(key, pieces) == choice }
   }
 }

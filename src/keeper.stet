@@ -17,7 +17,7 @@ const progress = tasks.Notify.new()
 // Woken when `Keeper.problem` has a new answer.
 pub const news = tasks.Notify.new()
 
-pub shared port Keeper = Desk { note, problem, is_due, is_trying, begin_try, end_try }
+pub shared port Keeper = Desk { note, problem, place, is_due, is_trying, begin_try, end_try }
 
 // One sheet's time on the table. It has no record until the sheet is a piece.
 data Sitting {
@@ -27,15 +27,19 @@ data Sitting {
   problem: FsError? = none,
 }
 
+fn Sitting.of(state: App) -> Sitting {
+  entry = state.reopened else return Sitting { sheet_number: state.sheet_number }
+  place = Place.of(entry.name, entry.record.version)
+  Sitting { sheet_number: state.sheet_number, record: entry.record, place }
+}
+
 pub type Desk { sitting: Sitting = Sitting {}, is_due: Bool = false, is_trying: Bool = false }
 
 pub fn Desk.new() -> Desk { Desk {} }
 
 // Looks at the table, and asks for a try if its piece has changed.
 fn Desk.note(edit self, state: App, now: Moment) {
-  if @sitting.sheet_number != state.sheet_number {
-    @sitting = Sitting { sheet_number: state.sheet_number }
-  }
+  if @sitting.sheet_number != state.sheet_number { @sitting = Sitting.of(state) }
 
   piece = state.piece()
   if @sitting.record is none and not piece.drawing.is_begun() { return }
@@ -47,6 +51,8 @@ fn Desk.note(edit self, state: App, now: Moment) {
 
 // Why the piece on the table isn't being kept, if its last try failed.
 fn Desk.problem(self) -> FsError? { @sitting.problem }
+
+fn Desk.place(self) -> Place { @sitting.place }
 
 fn Desk.is_due(self) -> Bool { @is_due }
 

@@ -1,5 +1,6 @@
 // The light that cycles through a page's choices, so that a single key can pick any of them.
-import ./choices { Choice, Page }
+import ./choices { Choice, Choices, Page }
+import ./listing { Listing }
 
 pub type Mode =
   | cycling
@@ -11,26 +12,32 @@ pub type Light {
   pub readonly page: Page = :draw,
   pub readonly position: Size = 0,
   pub readonly mode: Mode = :cycling,
+
+  // What the shelf page offers.
+  pub readonly pieces: Listing = Listing.empty(),
 }
-  claim @position < @page.choices().size
+  claim @position < @page.choices(@pieces).size
 
 pub fn Light.new() -> Light { Light {} }
 
+pub fn Light.choices(self) -> Choices { @page.choices(@pieces) }
+
 pub fn Light.lit(self) -> Choice? {
-  if @mode is :off { none } else { @page.choices()[@position] }
+  if @mode is :off { none } else { @choices()[@position] }
 }
 
 // This is all that the passing of time does.
 pub fn Light.tick(edit self) {
   claim @follows(old self)
 
-  if @mode is :cycling { @position = (@position + 1) % @page.choices().size }
+  if @mode is :cycling { @position = (@position + 1) % @choices().size }
 }
 
 // A cycling light goes on to the next choice, or from the last to the first. Any other stays put.
 pub spec fn Light.follows(self, before: Light) -> Bool {
-  next = if before.position == before.page.choices().size - 1 { 0 } else { before.position + 1 }
+  next = if before.position == before.choices().size - 1 { 0 } else { before.position + 1 }
   @page == before.page
+    and @pieces == before.pieces
     and @mode == before.mode
     and @position == if @mode is :cycling { next } else { before.position }
 }
@@ -47,7 +54,7 @@ pub fn Light.press(edit self) -> Choice? {
 
 // Moves the light by hand. If it was off, it only comes on.
 pub fn Light.step(edit self, is_forward: Bool) {
-  count = @page.choices().size
+  count = @choices().size
   if @mode is not :off {
     @position = (@position + if is_forward { 1 } else { count - 1 }) % count
   }
@@ -75,13 +82,23 @@ pub fn Light.open(edit self, page: Page) {
   @page = page
 }
 
+pub fn Light.offer(edit self, take pieces: Listing) {
+  @position = 0
+  @pieces = pieces
+}
+
+pub fn Light.show_older(edit self) {
+  @position = 0
+  @pieces.show_older()
+}
+
 // From any state of a cycling light, each choice on its page is lit within one round. That's true
 // again after a miss, however many rounds have gone by.
 pub fn every_choice_comes_round(start: Light, wanted: Size) -> Bool {
-  require start.mode is :cycling, wanted < start.page.choices().size
+  require start.mode is :cycling, wanted < start.choices().size
   claim result
 
-  offered = start.page.choices()
+  offered = start.choices()
   wait = wanted - start.position + if wanted < start.position { offered.size } else { 0 }
   var light = copy start
   for ticks in 0..wait {
@@ -105,6 +122,6 @@ test "a light that's moved by hand wraps, and waits for the single key" {
   var light = Light.new()
   light.step(is_forward: false)
   light.tick()
-  expect light.lit() == light.page.choices().last()
+  expect light.lit() == light.choices().last()
   expect light.press() is not none and light.mode is :cycling
 }

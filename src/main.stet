@@ -15,17 +15,17 @@ import ./art
 import ./cards
 import ./keeper { Keeper }
 import ./pauses { Pauses }
+import ./shelf
 import ./view
 
 // Nothing can replace or remove a card. The only file that's ever open is a trial with no name.
 claim never uses files except [
+  files.read,
   io.make_folders,
-  io.list_names,
   io.save_new,
   file_changes.create_unnamed,
   io.File.add,
   io.File.close,
-  file_changes.snapshot,
   file_changes.Snapshot.replace_if_unchanged,
 ]
 
@@ -92,6 +92,7 @@ fn main() -> u8 {
   // while it's open, and after that they're left unread, so that none can cut the last save short.
   sockets.receive_signals([:int, :term, :hup, :quit], _ => with Keeper = keeper.Desk.new() {
     var state = App.new(options.pace)
+    state.start_with(shelf.read(folder, Keeper.place()))
     (exit_code, received) = run_on_screen(edit state, folder) catch e {
       (io.report(1, "painter: can't use the terminal: {e}"), none)
     }

@@ -13,6 +13,7 @@ pub fn a_switch_reaches_any_choice(
   folder: Path,
 ) -> Bool {
   require switch is :char(' ') | :enter
+  require goal is not :reopen(_) | :older_pieces
   require every i in 1..6 { times[i] - times[i - 1] >= 750ms }
   require start.light.mode is :cycling or start.light.lit() != :quit
   proved require is_settled(start, times[0])
@@ -73,7 +74,7 @@ fn press_once(edit state: App, switch: Key, now: Duration, folder: Path) {
 fn go_to(edit state: App, page: Page, switch: Key, now: Duration, folder: Path) {
   require switch is :char(' ') | :enter
   proved require is_settled(state, now)
-  proved require state.light.mode is :cycling, state.light.page.choices().has(:open(page))
+  proved require state.light.mode is :cycling, state.light.choices().has(:open(page))
   claim state.light.page == page and state.light.mode is :cycling
   claim state.drawing == old state.drawing and settles_after(state, now)
   claim ui.quit never called
@@ -84,13 +85,13 @@ fn go_to(edit state: App, page: Page, switch: Key, now: Duration, folder: Path) 
 
 // Watches the light for less than one round, until it's on the choice.
 fn wait_for(edit state: App, choice: Choice) {
-  proved require state.light.mode is :cycling, state.light.page.choices().has(choice)
+  proved require state.light.mode is :cycling, state.light.choices().has(choice)
   claim never panics
   claim state.light.lit() == choice and state.light.mode is :cycling
   claim state.drawing == old state.drawing
   claim state.presses == old state.presses and state.last_pick == old state.last_pick
 
-  offered = state.light.page.choices()
+  offered = state.light.choices()
   spec first = state.light.position
   spec wanted = offered.find(choice) else 0
   for ticks in 0..offered.size - 1 {

@@ -1,5 +1,6 @@
 // What the screen shows: the picture, with the choices beside it and notices below.
 import system { FsError }
+import time
 import extra/tui { Frame, Style }
 import unicode/wrapping
 import ./app { App }
@@ -7,6 +8,7 @@ import ./art { Accents, Pixel }
 import ./choices { Choice }
 import ./grid { Direction }
 import ./light
+import ./listing { Slot }
 import ./picture { Picture }
 import ./symmetry { Family, Pattern }
 
@@ -58,6 +60,10 @@ pub fn draw(edit frame: Frame, state: App, unkept: FsError? = none) {
 fn notices(state: App, unkept: FsError?) -> List<Text> {
   var all = List<Text>()
   if unkept is some(reason) { all.push("This piece isn't being kept: {reason}.") }
+  if state.light.page is :shelf and state.light.pieces.warning() is some(warning) {
+    all.push(warning)
+  }
+
   if not state.notice.is_empty() { all.push(state.notice) }
   all
 }
@@ -77,7 +83,7 @@ fn accents(state: App, sheet: Picture) -> Accents {
       mark_pen(edit shown, state)
     }
     :color => mark_shape(edit shown, state, sheet)
-    :menu | :families | :patterns(_) | :finish => {}
+    :menu | :families | :patterns(_) | :finish | :shelf => {}
   }
 
   shown
@@ -131,7 +137,7 @@ fn draw_panel(edit frame: Frame, left: Int, top: Int, state: App, notice: Str) {
   frame.put(left, top, "Gentle Pattern Painter", strong)
   frame.put(left, top + 1, "{pattern.title} {pattern.family().name}", plain)
   frame.put(left, top + 2, recipe(pattern), faint)
-  for position, choice in state.light.page.choices() {
+  for position, choice in state.light.choices() {
     row = top + 4 + position
     if state.light.lit() == choice {
       frame.put(left, row, "> {title(state, choice)}".pad_end(panel_width - 3), lit)
@@ -148,7 +154,7 @@ fn draw_panel(edit frame: Frame, left: Int, top: Int, state: App, notice: Str) {
     }
   }
 
-  below = top + 4 + state.light.page.choices().size
+  below = top + 4 + state.light.choices().size
   for row, line in wrapping.at_spaces(notice, F64(panel_width), word => F64(word.char_count())) {
     frame.put(left, below + row, line, strong)
   }
@@ -179,7 +185,7 @@ fn title(state: App, choice: Choice) -> Text {
     :rest => "Rest"
     :save => "Save a card"
     :open(:finish) => "Finish"
-    :new_sheet => "Save and start afresh"
+    :new_sheet => if state.light.page is :shelf { "New sheet" } else { "Save and start afresh" }
     :quit => "Save and quit"
     :switch_to(pattern) => pattern.title
     :open(:menu) => "Menu"
@@ -187,7 +193,17 @@ fn title(state: App, choice: Choice) -> Text {
     :open(:patterns(family)) => family_title(family)
     :open(:draw) => "Draw"
     :open(:color) => "Color the shapes"
+    :open(:shelf) => "Go on with a piece"
+    :reopen(slot) => piece_title(state, slot)
+    :older_pieces => "Older pieces"
   }
+}
+
+// As in "Flower, 7 Jan".
+fn piece_title(state: App, slot: Slot) -> Text {
+  date = (state.light.pieces.at(slot) else panic("the page only offers listed pieces")).date
+  month = time.month_names[date.month - 1].first_bytes(3)
+  "{state.drawing_in(slot).pattern.title}, {date.day} {month}"
 }
 
 table family_title(family: Family) -> Str {

@@ -9,9 +9,11 @@ import ./cards
 import ./choices { Choice, Page }
 import ./grid { Direction }
 import ./keeper { Keeper }
+import ./light { Light }
 import ./pauses
 import ./presses { LastPick }
 import ./screen
+import ./shelf
 
 // This runs again after every key or timer, so it changes the state only inside a handler.
 pub fn show(edit state: App, folder: Path) {
@@ -82,15 +84,18 @@ fn note_repeat(edit state: App, key: Key, now: Duration) {
 fn carry_out(edit state: App, choice: Choice, folder: Path) {
   // A choice is carried out once, unless its save fails.
   claim App.choose.calls.size == if cards.save_if_new failed _ { 0 } else { 1 }
+  spec needs_card = choice is :save or (old state).is_left_by(choice)
   claim before App.choose(ready, chosen) {
-    chosen == choice and (choice is not :save | :new_sheet or ready.has_nothing_to_lose())
+    chosen == choice and (not needs_card or ready.has_nothing_to_lose())
   }
 
-  claim choice is :save | :new_sheet or cards.save_if_new never called
+  claim needs_card or cards.save_if_new never called
   claim (ui.quit called) == (choice is :quit)
 
-  if choice is :save | :new_sheet and not save_card(edit state, folder) { return }
-  unkept = if choice is :new_sheet { keep_now(folder) } else { none }
+  is_leaving = state.is_left_by(choice)
+  if (choice is :save or is_leaving) and not save_card(edit state, folder) { return }
+  unkept = if is_leaving { keep_now(folder) } else { none }
+  if choice is :open(:shelf) { read_shelf(edit state, folder) }
   state.choose(choice)
   if unkept is some(reason) { state.notice = "The piece you left wasn't kept: {reason}." }
   Keeper.note(state, Clock.now())
@@ -115,6 +120,13 @@ fn keep_now(folder: Path) -> FsError? {
   keeper.keep_now(folder)
 }
 
+// The table's own piece is kept first, so that it's listed as it is now.
+fn read_shelf(edit state: App, folder: Path) {
+  _pause = pauses.pause()
+  _ = keeper.keep_now(folder)
+  state.light.offer(shelf.read(folder, Keeper.place()))
+}
+
 // Returns the choice that a key picks, if any. Every one comes from a page, so the single key can
 // pick it too.
 fn read_key(edit state: App, typed: Key, now: Duration) -> Choice? {
@@ -136,7 +148,7 @@ fn read_key(edit state: App, typed: Key, now: Duration) -> Choice? {
     return none
   }
 
-  choice = try shortcut_choice(state.light.page, key)
+  choice = try shortcut_choice(state.light, key)
   state.last_pick = LastPick.of(key, now)
 
   // Someone who uses shortcuts has no need of a moving light.
@@ -149,9 +161,9 @@ fn lower_case(key: Key) -> Key {
   if key is :char(char) { :char(char.lower_ascii()) } else { key }
 }
 
-fn shortcut_choice(page: Page, key: Key) -> Choice? {
-  if key is :char(char) { return page.choice_for(char) }
-  if page is :draw { :stroke(try steering(key)) } else { none }
+fn shortcut_choice(light: Light, key: Key) -> Choice? {
+  if key is :char(char) { return light.page.choice_for(char, light.pieces) }
+  if light.page is :draw { :stroke(try steering(key)) } else { none }
 }
 
 // The diagonals are the corners of a number pad with Num Lock off.

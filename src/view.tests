@@ -1,12 +1,14 @@
 // A Session runs the view with no terminal.
-import system { FakeDisk }
+import system { FakeDisk, FakeEnv }
 import ./art
 import ./grid { Dot }
 import ./picture { Color }
+import ./piece { Record, Version }
 import ./symmetry { Pattern }
 
 // No task keeps up with the changes here, so a piece is only kept when the table waits for that.
 with Fs, Disk, FileInfo, FileControl = FakeDisk.new(),
+  Env = FakeEnv.new(),
   pauses.Pauses = pauses.Stopwatch.new(),
   Keeper = keeper.Desk.new()
 
@@ -450,9 +452,10 @@ test "on a full disk the picture stays, and can be saved later" {
 }
 
 const sample_keys: List<Text> =
-  ["\t", "\r", " ", " ", up, right] + "1234567890cdeflmnprsuz+-".char_list().map(c => "{c}")
+  ["\t", "\r", " ", " ", up, right] + "1234567890cdefglmnoprsuz+-".char_list().map(c => "{c}")
 
 test "no run of keys and waits breaks the screen" (steps: [u8; 30]) {
+  shelve(9)
   var desk = Table.new()
   for step in steps {
     desk.type_keys(sample_keys[step % sample_keys.size])
@@ -513,7 +516,9 @@ test "the light moves on while a key that does nothing is held" {
 
 // Picks the choice with the switch alone, by way of the pages that lead to it.
 fn Table.reach(edit self, goal: Choice, switch: Str) {
-  if not @state.light.page.choices().has(goal) {
+  if goal is :reopen(_) | :older_pieces {
+    @reach(:open(:shelf), switch)
+  } else if not @state.light.choices().has(goal) {
     pages = [Page.menu, :draw, :color, :families, :finish]
       + symmetry.Family.all.map(family => Page.patterns(family))
     page = pages.first_where(page => page.choices().has(goal)) else panic("no page has it")
@@ -540,11 +545,22 @@ table bytes_of(key: HelperKey) -> Text {
   :other(step) => sample_keys[step % sample_keys.size]
 }
 
+// Shelves sheets of 1, 2, 3 and more strokes. The first is the latest.
+fn shelve(count: Size) {
+  var state = App.new()
+  for age in 0..count {
+    state.choose(:stroke(if age % 2 == 0 { :right } else { :left }))
+    version = Version { piece: state.piece(), changed: Moment.from_seconds(-age) }
+    Fs.files["cards/pieces/older-{age}"] = Record { version }.encode()
+  }
+}
+
 test "whatever keys a helper pressed, either switch reaches any choice" (
   pressed: [HelperKey; 6],
   goal: Choice,
 ) {
   switch = each(" ", "\r")
+  shelve(9)
   var desk = Table.new()
   for key in pressed { desk.type_keys(bytes_of(key)) }
 
@@ -559,6 +575,8 @@ test "whatever keys a helper pressed, either switch reaches any choice" (
   if desk.session.has_quit() { return }
   desk.reach(goal, switch)
   if goal is :open(page) { expect desk.state.light.page == page }
+  if goal is :reopen(_) { expect desk.state.light.page is :draw }
+  if goal is :older_pieces { expect desk.state.light.pieces.first_shown == 8 }
   if goal is :switch_to(pattern) { expect desk.state.drawing.pattern == pattern }
   expect desk.session.has_quit() == (goal is :quit)
   expect (desk.session.next_timeout() is none) == (goal is :rest)
@@ -675,4 +693,56 @@ test "picking the color that a shape has in every pattern leaves nothing to undo
   keys = each("4", "n 0", "n n 4")
   var desk = after_slowly("6 6 2 2 7 7 c 4 {keys}")
   expect desk.state.drawing == after_slowly("6 6 2 2 7 7 c 4").state.drawing
+}
+
+type Age = Int where 0 <= it < 20
+
+test "either switch opens any piece, however late, and it's the one that was shown" (age: Age) {
+  switch = each(" ", "\r")
+  shelve(20)
+  var desk = Table.new()
+  desk.reach(:open(:shelf), switch)
+  for _ in 0..age / 8 + 3 { desk.pick("Older pieces", switch) }
+  desk.wait(1m)
+  while desk.state.light.lit() != :reopen(age % 8) { desk.wait(1s) }
+  shown = desk.state.preview()
+  desk.type_keys(switch)
+  expect desk.state.drawing == shown and shown.marks.size == age + 1
+  expect desk.state.light.page is :draw and not Fs.files.has("cards/card-001.txt")
+}
+
+test "Older pieces is only offered if there are more than eight" {
+  count = each(0, 1, 8, 9)
+  shelve(count)
+  var desk = after_typing("g")
+  expect desk.text().count("Flower, ") == min(count, 8)
+  expect desk.text().contains("Older pieces") == (count > 8)
+}
+
+test "the list holds still, and a piece opens as it was shown" {
+  shelve(2)
+  var desk = after_typing("g")
+  Fs.files["cards/pieces/older-0"] = copy "hello".bytes
+  desk.wait(1m)
+  expect desk.text().count("Flower, ") == 2
+  desk.type_keys("1")
+  expect desk.state.drawing == after_typing("6").state.drawing
+}
+
+test "a piece isn't opened if the picture that it would replace can't get its card" {
+  shelve(1)
+  Fs.free_bytes = 0
+  var desk = after_typing("98g1")
+  expect desk.text().contains("isn't saved") and desk.state.drawing.marks.size == 2
+  expect desk.state.light.page is :shelf
+}
+
+test "picking the piece that's on the table only goes back to drawing, even if it's not kept" {
+  var desk = after_typing("6g")
+  Fs.free_bytes = each(0, 1 << 20)
+  desk.type_keys("d8g ")
+  expect desk.state.preview() == desk.state.drawing
+  desk.type_keys("1")
+  expect desk.state.drawing.marks.size == 2 and desk.state.light.page is :draw
+  expect Fs.files.keys() == ["cards/pieces/piece-001"]
 }
