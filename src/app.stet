@@ -1,13 +1,14 @@
 // The drawing table's state, and what each choice does to it. This module uses no ports.
 part app_proof
 
+import ./art
 import ./choices { Choice, Page }
 import ./drawing { Drawing, Mark }
 import ./grid { Direction, Dot, Stroke }
 import ./light { Light }
 import ./listing { Entry, Listing, Slot }
 import ./picture { Color, Picture }
-import ./piece { Length, Piece }
+import ./piece { CardNote, Length, Piece }
 import ./presses { LastPick, Presses }
 
 // How long the light stays on each choice. Any less, and it would outrun a press's settling time.
@@ -21,6 +22,8 @@ pub const usual_pace = 2s
 const recovery_time = 1s
 
 pub data Card { name: Text, picture: Picture }
+
+pub fn Card.note(self) -> CardNote { CardNote.of(@name, art.card(@picture)) }
 
 pub type App {
   pub readonly drawing: Drawing,
@@ -46,13 +49,22 @@ pub type App {
   // When the light last moved or the single key was last heard, and which of those it was.
   pub readonly waiting_since: Duration = 0s,
   was_just_pressed: Bool = true,
+
+  // The last card that this table saved, and the one that this sheet was last seen to be on.
   pub readonly last_card: Card? = none,
+  pub readonly seen_card: Card? = none,
+
+  // The piece's last card, which is kept with it.
+  pub readonly card_note: CardNote? = none,
 
   // What the last choice did, if the picture doesn't show that.
   pub notice: Text = "",
 }
-  // Only a save changes which picture counts as saved.
+  // Only a save, or a card that's found in the folder, makes a picture count as saved.
   claim every method except [note_saved] { @last_card == old @last_card }
+  claim every method except [note_saved, note_found] {
+    @seen_card is none or @seen_card == old @seen_card
+  }
 
 pub fn App.new(pace: Pace = usual_pace) -> App { App { drawing: Drawing.new(:flower), pace } }
 
@@ -211,7 +223,7 @@ pub fn App.unsaved(self) -> Picture? {
   claim result == if @has_nothing_to_lose() { none } else { @drawing.picture() }
 
   sheet = @drawing.picture()
-  if sheet.is_blank() or @last_card?.picture == sheet { none } else { sheet }
+  if sheet.is_blank() or @card()?.picture == sheet { none } else { sheet }
 }
 
 pub spec fn App.has_nothing_to_lose(self) -> Bool {
@@ -220,21 +232,39 @@ pub spec fn App.has_nothing_to_lose(self) -> Bool {
 }
 
 pub spec fn App.is_on_last_card(self) -> Bool {
-  @last_card is some(card) and card.picture == @drawing.picture()
+  @card() is some(card) and card.picture == @drawing.picture()
 }
 
 pub spec fn App.differs_only_in_card(self, other: App) -> Bool {
-  self == App { ..other, last_card: @last_card }
+  self == App { ..other, last_card: @last_card, seen_card: @seen_card, card_note: @card_note }
 }
 
 pub fn App.note_saved(edit self, name: Str) {
   @last_card = Card { name, picture: @drawing.picture() }
+  @seen_card = @last_card
+}
+
+pub fn App.note_found(edit self, name: Str) {
+  @seen_card = Card { name, picture: @drawing.picture() }
+}
+
+pub fn App.forget_seen_card(edit self) { @seen_card = none }
+
+// The card that counts as the last. A reopened piece's may have been given away, so it has to be
+// seen.
+fn App.card(self) -> Card? {
+  if @reopened is none { @last_card } else { @seen_card }
+}
+
+// If the picture is on the last card, that's now the piece's last card too.
+pub fn App.note_card_in_piece(edit self) {
+  if @card() is some(card) and card.picture == @drawing.picture() { @card_note = card.note() }
 }
 
 fn App.card_notice(self) -> Text? {
   claim (result is not none) == @is_on_last_card()
 
-  card = try @last_card
+  card = try @card()
   if card.picture == @drawing.picture() { "Your card is saved as {card.name}." } else { none }
 }
 
@@ -270,6 +300,8 @@ fn App.change_sheet(edit self, piece: Piece, reopened: Frozen<Entry>?) {
   @notice = @card_notice() else ""
   @sheet_number += 1
   @reopened = reopened
+  @seen_card = none
+  @card_note = reopened?.record.card
   @drawing = piece.drawing
   @is_pen_down = piece.is_pen_down
   @length = piece.length

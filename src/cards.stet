@@ -4,6 +4,8 @@ import io
 import ./app { App }
 import ./art
 import ./picture { Picture }
+import ./piece { CardNote }
+import ./shelf
 
 // Makes the folder, and fails unless it can take a card. The trial file has no name, so it takes no
 // card's number, meets no other painter's, and is gone once it's closed.
@@ -15,20 +17,63 @@ pub fn try_folder(folder: Path) {
   trial.close()
 }
 
-// Saves the picture, unless it's blank or was the last one saved.
+// Saves the picture, unless it's blank or is on the last card.
 pub fn save_if_new(edit state: App, folder: Path) {
-  // The picture only counts as saved once a card of it has been written, under that name.
+  // The picture only counts as saved once a card of it has been written or read, under that name.
   claim before App.note_saved(noted, name) {
     last io.save_new(path, text, _) returned _
       and text == art.card(noted.drawing.picture())
       and path == card_path(folder, name)
   }
 
-  claim if succeeds { state.has_nothing_to_lose() } else { state == old state }
-  claim state.differs_only_in_card(old state)
-  claim if (old state).has_nothing_to_lose() { succeeds and io.save_new never called }
+  claim before App.note_found(noted, name) {
+    last io.read(path, _) returned text
+      and text == art.card(noted.drawing.picture())
+      and path == card_path(folder, name)
+  }
 
-  sheet = state.unsaved() else return
+  claim if succeeds { state.has_nothing_to_lose() }
+  claim state.differs_only_in_card(old state)
+  claim if fails {
+    state.last_card == old state.last_card and not state.has_nothing_to_lose()
+  }
+
+  claim if App.note_found called
+      or (old state.reopened is none and (old state).has_nothing_to_lose()) {
+    succeeds and io.save_new never called
+  }
+
+  if state.reopened is not none { look_for_card(edit state, folder) }
+  if state.unsaved() is some(sheet) { save(edit state, folder, sheet) }
+  state.note_card_in_piece()
+}
+
+// Looks in the folder for a card that a reopened piece's picture is already on.
+fn look_for_card(edit state: App, folder: Path) {
+  state.forget_seen_card()
+  text = art.card(state.drawing.picture())
+  for note in last_cards(state, folder) {
+    if not note.is_of(text) { continue }
+
+    // A card that can't be read is as good as gone.
+    found = io.read(card_path(folder, note.name), text.size) catch _ { continue }
+    if found == text { return state.note_found(note.name) }
+  }
+}
+
+// The piece's last card, and the table's.
+fn last_cards(state: App, folder: Path) -> List<CardNote> {
+  var notes: List<CardNote?> = [state.card_note, state.last_card?.note()]
+
+  // Another table may have made the piece's card since the shelf was read.
+  if state.reopened is some(entry) and state.card_note == entry.record.card {
+    notes.push(shelf.read_piece(folder, entry.name)?.card catch _ { none })
+  }
+
+  notes.filter_map(note => note)
+}
+
+fn save(edit state: App, folder: Path, sheet: Picture) {
   text = art.card(sheet)
   io.make_folders(folder)
   taken = Set.of(io.list_names(folder))

@@ -29,7 +29,7 @@ data Sitting {
 
 fn Sitting.of(state: App) -> Sitting {
   entry = state.reopened else return Sitting { sheet_number: state.sheet_number }
-  place = Place.of(entry.name, entry.record.version)
+  place = Place.of(entry.name, entry.record)
   Sitting { sheet_number: state.sheet_number, record: entry.record, place }
 }
 
@@ -37,14 +37,21 @@ pub type Desk { sitting: Sitting = Sitting {}, is_due: Bool = false, is_trying: 
 
 pub fn Desk.new() -> Desk { Desk {} }
 
-// Looks at the table, and asks for a try if its piece has changed.
+// Looks at the table, and asks for a try if its piece has changed or has a new card.
 fn Desk.note(edit self, state: App, now: Moment) {
   if @sitting.sheet_number != state.sheet_number { @sitting = Sitting.of(state) }
 
   piece = state.piece()
   if @sitting.record is none and not piece.drawing.is_begun() { return }
-  if @sitting.record?.version.piece == piece { return }
-  @sitting.record = Record { version: Version { piece, changed: now } }
+  changed = if @sitting.record is some(last) and last.version.piece == piece {
+    last.version.changed
+  } else {
+    now
+  }
+
+  record = Record { version: Version { piece, changed }, card: state.card_note }
+  if @sitting.record == record { return }
+  @sitting.record = record
   @is_due = true
   progress.wake_all()
 }

@@ -31,6 +31,7 @@ claim never uses files except [
 
 // Nothing else can call a picture saved.
 claim never uses App.note_saved except [cards.save_if_new]
+claim never uses App.note_found except [cards.save_if_new]
 
 // A drawing table where one short stroke repeats into a whole pattern.
 data Options {
@@ -119,7 +120,7 @@ fn keep_picture(edit state: App, folder: Path) -> Bool {
     return false
   }
 
-  if state.last_card is some(card) {
+  if (state.seen_card else state.last_card) is some(card) {
     Console.print("{art.card(card.picture)}Saved as {folder.display()}/{card.name}")
   }
 

@@ -1,6 +1,7 @@
 // A piece, which is all that a painter needs to go on another day, and the bytes of its file.
 import bytes { Bytes }
 import crc
+import sha256
 import ./drawing { Drawing }
 
 // Every length is even, so that slanting lines always cross on a dot.
@@ -16,8 +17,17 @@ pub data Piece { drawing: Drawing, is_pen_down: Bool, length: Length }
 // A piece as one change left it.
 pub data Version { piece: Piece, changed: Moment }
 
-// What a piece's file holds.
-pub data Record { version: Version }
+// A card's name isn't enough to know it by, since one that's given away frees its number.
+pub data CardNote { name: Text, digest: [u8; 32] }
+
+pub fn CardNote.of(name: Str, text: Str) -> CardNote {
+  CardNote { name, digest: sha256.sha256(text) }
+}
+
+pub fn CardNote.is_of(self, text: Str) -> Bool { @digest == sha256.sha256(text) }
+
+// What a piece's file holds. Its last card is outside the version, since a card isn't a change.
+pub data Record { version: Version, card: CardNote? = none }
 
 pub Record is Bytes { is_saved = true }
 

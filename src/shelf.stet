@@ -7,7 +7,7 @@ import io
 import system
 import zone { Zone }
 import ./listing { Entry, Listing }
-import ./piece { Record, Version }
+import ./piece { CardNote, Record, Version }
 
 // Reads every piece. `on_table` is where this table keeps its own.
 pub fn read(folder: Path, on_table: Place) -> Listing {
@@ -38,7 +38,7 @@ pub fn read(folder: Path, on_table: Place) -> Listing {
 }
 
 // Returns none if the file isn't a piece. A stray file may be huge, so its start is read first.
-fn read_piece(folder: Path, name: Str) -> Record? {
+pub fn read_piece(folder: Path, name: Str) -> Record? {
   file = io.open(piece_path(folder, name))
   if file.read_exact(0, piece.heading.size) != piece.heading { return none }
   piece.decode(file.read_all())
@@ -55,14 +55,17 @@ pub type Place {
   // The table's latest version, once that's safely in the file.
   kept: Version? = none,
   was_changed_here: Bool = false,
+
+  // The piece's last card, as this table knew it when it last read or wrote the file.
+  card: CardNote? = none,
 }
 
 // For a piece that has no file yet.
 pub fn Place.new() -> Place { Place {} }
 
 // For a piece that was read from this file.
-pub fn Place.of(name: Str, version: Version) -> Place {
-  Place { name, ours: [version], kept: version }
+pub fn Place.of(name: Str, record: Record) -> Place {
+  Place { name, ours: [record.version], kept: record.version, card: record.card }
 }
 
 pub fn Place.has_kept(self, version: Version) -> Bool { @kept == version }
@@ -79,11 +82,12 @@ pub fn Place.keep(edit self, folder: Path, record: Record) {
     seen = cores.without_blocking(() => file_changes.snapshot(path))
     found = piece.decode(seen.bytes else [])
     if found is some(had) and @ours.has(had.version) {
-      if @kept is not none { return }
+      // Another table may have made a card without changing the piece.
+      latest = if record.card == @card { Record { ..record, card: had.card } } else { record }
+      if @kept is not none and latest == had { return }
       @ours = [had.version, record.version]
-      if not replace(seen, path, record) { continue }
-      @kept = record.version
-      return
+      if not replace(seen, path, latest) { continue }
+      return @note_kept(record)
     }
 
     // With no new change, there's only something to rescue if this table's work was written over.
@@ -127,9 +131,13 @@ fn Place.add(edit self, folder: Path, record: Record) {
       continue
     }
 
-    @kept = record.version
-    return
+    return @note_kept(record)
   }
+}
+
+fn Place.note_kept(edit self, record: Record) {
+  @kept = record.version
+  @card = record.card
 }
 
 fn shelf_path(folder: Path) -> Path { "{folder}/pieces" }

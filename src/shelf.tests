@@ -33,7 +33,7 @@ fn drawn(record: Record) -> Place {
   place
 }
 
-fn reopened(record: Record) -> Place { Place.of("piece-001", record.version) }
+fn reopened(record: Record) -> Place { Place.of("piece-001", record) }
 
 test "a piece stays in one file as it changes, and another piece gets another" {
   var place = drawn(cross)
@@ -168,11 +168,29 @@ test "a shelf that can't be listed isn't taken for an empty one" {
 
 test "a file is the table's own piece until another table changes it" {
   _ = drawn(cross)
-  var mine = drawn(cross), theirs = Place.of("piece-002", cross.version)
+  var mine = drawn(cross), theirs = Place.of("piece-002", cross)
   Fs.free_bytes = 0
   expect mine.keep("ward", up) fails io.Error { reason: :full, .. }
   expect listed(mine).entries.map(entry => entry.is_on_table) == [true, false]
   Fs.free_bytes = 1 << 20
   theirs.keep("ward", down)
   expect listed(mine).entries.all(entry => not entry.is_on_table)
+}
+
+fn with_card(record: Record) -> Record {
+  Record { ..record, card: CardNote.of("card-001.txt", "a card") }
+}
+
+test "one table's card and another's change make one piece" {
+  var first = drawn(cross), second = reopened(cross)
+  second.keep("ward", with_card(cross))
+  first.keep("ward", up)
+  expect on_shelf() == [with_card(up)]
+}
+
+test "a card isn't noted over another table's change" {
+  var first = drawn(cross), second = reopened(cross)
+  first.keep("ward", up)
+  second.keep("ward", with_card(cross))
+  expect on_shelf() == [up]
 }

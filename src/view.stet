@@ -61,7 +61,7 @@ fn handle_keys(edit state: App, folder: Path, has_room: Bool) {
       state.last_pick = LastPick.new()
 
       // A program that's suspended can't finish keeping its piece.
-      if key is :char('z') and mods is :ctrl { _ = keep_now(folder) }
+      if key is :char('z') and mods is :ctrl { _ = keep_now(state, folder) }
       return false
     }
 
@@ -94,7 +94,7 @@ fn carry_out(edit state: App, choice: Choice, folder: Path) {
 
   is_leaving = state.is_left_by(choice)
   if (choice is :save or is_leaving) and not save_card(edit state, folder) { return }
-  unkept = if is_leaving { keep_now(folder) } else { none }
+  unkept = if is_leaving { keep_now(state, folder) } else { none }
   if choice is :open(:shelf) { read_shelf(edit state, folder) }
   state.choose(choice)
   if unkept is some(reason) { state.notice = "The piece you left wasn't kept: {reason}." }
@@ -115,8 +115,9 @@ fn save_card(edit state: App, folder: Path) -> Bool {
   true
 }
 
-fn keep_now(folder: Path) -> FsError? {
+fn keep_now(state: App, folder: Path) -> FsError? {
   _pause = pauses.pause()
+  Keeper.note(state, Clock.now())
   keeper.keep_now(folder)
 }
 

@@ -1,0 +1,91 @@
+// Which cards the real main makes for reopened pieces, when cards may have been given away.
+import file_details
+import server/scenarios { main_host, read_file, remove_file, write_file }
+import ./scene { bottom_line, finish, kill, names_in, pieces, play, start, type_keys, visit }
+
+const first_card = "cards/card-001.txt"
+
+fn card_count() -> Int { names_in("cards").count(name => name.starts_with("card-")) }
+
+test "a reopened piece makes no second card, and says which card it has" with scenarios {
+  play(() => {
+    visit("6")
+    table = start()
+    type_keys(table, "1 8 u l s")
+    expect bottom_line(table) == "Your card is saved as card-001.txt."
+    finish(table)
+    expect card_count() == 1 and table.terminal_output().contains("Saved as cards/card-001.txt")
+  })
+}
+
+test "a card that's given away or altered is made again, even while the piece is open"
+    with scenarios {
+  is_altered = each(true, false)
+  play(() => {
+    visit("6")
+    card = read_file(first_card) else panic("it was saved")
+    table = start()
+    type_keys(table, "1 s")
+    if is_altered { write_file(first_card, card + "For Ann") } else { remove_file(first_card) }
+    finish(table)
+    expect read_file(if is_altered { "cards/card-002.txt" } else { first_card }) == card
+    visit("1")
+    expect card_count() == if is_altered { 2 } else { 1 }
+  })
+}
+
+test "a piece that's reopened at the same table looks for its card too" with scenarios {
+  play(() => {
+    table = start()
+    type_keys(table, "6 f n g 1")
+    remove_file(first_card)
+    finish(table)
+    expect card_count() == 1
+  })
+}
+
+test "only a piece's last card counts, and not an earlier one or another piece's" with scenarios {
+  play(() => {
+    visit("6 s 8")
+    visit("1 u")
+    expect card_count() == 3
+    visit("n 6")
+    expect card_count() == 4
+    remove_file("cards/card-004.txt")
+    visit("2 g 1")
+    expect card_count() == 4
+  })
+}
+
+test "a piece that matched the table's last card keeps that as its own" with scenarios {
+  play(() => {
+    visit("6 f n 6")
+    visit("1 g 2")
+    expect card_count() == 1 and pieces().size == 2
+  })
+}
+
+test "a card is remembered through a kill, and by a table that was already open" with scenarios {
+  play(() => {
+    first = start()
+    type_keys(first, "6")
+    second = start()
+    type_keys(first, "s")
+    kill(first)
+    type_keys(second, "1")
+    finish(second)
+    expect card_count() == 1 and pieces().size == 1
+  })
+}
+
+test "a piece that's kept isn't reported just because its card can't be noted" with scenarios {
+  play(() => {
+    table = start()
+    type_keys(table, "6")
+    main_host()
+      .run_function(() => file_details.chmod("cards/pieces", 0o555) catch e { panic("{e}") })
+    type_keys(table, "s")
+    expect bottom_line(table) == "Your card is saved as card-001.txt."
+    finish(table)
+  })
+}
