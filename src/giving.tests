@@ -1,11 +1,9 @@
 // Which cards the real main makes for reopened pieces, when cards may have been given away.
 import file_details
 import server/scenarios { main_host, read_file, remove_file, write_file }
-import ./scene { bottom_line, finish, kill, names_in, pieces, play, start, type_keys, visit }
+import ./scene { bottom_line, card_count, finish, kill, pieces, play, start, type_keys, visit }
 
 const first_card = "cards/card-001.txt"
-
-fn card_count() -> Int { names_in("cards").count(name => name.starts_with("card-")) }
 
 test "a reopened piece makes no second card, and says which card it has" with scenarios {
   play(() => {

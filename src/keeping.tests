@@ -155,13 +155,19 @@ test "a stroke that can't be kept is drawn, and the bottom line says so until a 
     warning = "This piece isn't being kept: {set_trouble(trouble, true)}."
     type_keys(table, "8")
     expect bottom_line(table) == warning
-    type_keys(table, "m _ d")
-    expect bottom_line(table) == warning
+    type_keys(table, "m _")
+    expect bottom_line(table) == warning and scene.dots_shown(table, 60) == 45
+    type_keys(table, "d")
     _ = set_trouble(trouble, false)
     type_keys(table, "l")
     expect bottom_line(table) == ""
     kill(table)
-    expect pieces() is [kept] and count(kept, :ink) == 45 and not kept.is_pen_down
+    again = start()
+    type_keys(again, "1")
+    expect scene.shows(again, "Lower the pen")
+    type_keys(again, "m")
+    expect scene.dots_shown(again, 60) == 45
+    kill(again)
   })
 }
 

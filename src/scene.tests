@@ -8,7 +8,9 @@ import ./main
 import ./picture { Paint }
 import ./piece { Piece }
 
-pub fn play(scene: fn()) { scenarios.run(main.main, autostart: false, scene) }
+pub fn play(scene: fn()) {
+  scenarios.run(main.main, autostart: false, settings: ["TERM=xterm-256color", "TZ=UTC"], scene)
+}
 
 pub fn start() -> HostProcess {
   table = start_command("", has_terminal: true)
@@ -52,6 +54,32 @@ pub fn shows(table: HostProcess, text: Str) -> Bool { frame(table).text().contai
 pub fn bottom_line(table: HostProcess) -> Text {
   (frame(table).text().lines().get(23) else "").trim()
 }
+
+// The page's choices, each after a > if it's lit.
+pub fn titles(table: HostProcess) -> List<Text> {
+  rows = frame(table).text().lines()[4..20].map(line => line.char_list().map(char => "{char}"))
+  titles =
+    rows.filter(row => row.size > 49).map(row => copy row[49..min(row.size, 76)].join("").trim())
+  titles.filter(title => not title.is_empty())
+}
+
+// How many dots of the sheet the screen shows in this shade.
+pub fn dots_shown(table: HostProcess, shade: u8) -> Int {
+  var dots = 0
+  for runs in frame(table).runs() {
+    for run in runs {
+      for glyph in run.text.chars {
+        top = if glyph is '█' | '▀' { run.style.color } else { run.style.background }
+        bottom = if glyph is '█' | '▄' { run.style.color } else { run.style.background }
+        dots += [top, bottom].count(color => color == :numbered(shade))
+      }
+    }
+  }
+
+  dots
+}
+
+pub fn card_count() -> Int { names_in("cards").count(name => name.starts_with("card-")) }
 
 pub fn names_in(folder: Path) -> List<Text> {
   main_host().run_function(() => io.list_names(folder) catch e {

@@ -1,0 +1,247 @@
+// Going on with a piece another day, by the real main's keys and screen.
+import tasks
+import zone
+import server/scenarios { HostProcess, read_file, remove_file, write_file }
+import ./app { App }
+import ./art
+import ./choices { Choice }
+import ./grid { Dot }
+import ./picture { Color }
+import ./scene {
+  bottom_line, card_count, count, dots_shown, finish, kill, names_in, pieces, play, shows, start,
+  titles, type_keys, visit,
+}
+
+const ink: u8 = 60
+
+fn todays_flower() -> Text { zone.format("Flower, %-d %b", Clock.now()) }
+
+fn card_after(chosen: [Choice]) -> Text {
+  var state = App.new()
+  for choice in chosen { state.choose(choice) }
+  art.card(state.drawing.picture())
+}
+
+// The pen hides some dots on the drawing page, so these are counted on the menu.
+fn dots_on_table(table: HostProcess, shade: u8) -> Int {
+  expect shows(table, "the pen")
+  type_keys(table, "m")
+  dots = dots_shown(table, shade)
+  type_keys(table, "d")
+  dots
+}
+
+// The one wash that each piece on the page shows when it's lit, from a light that's on the first.
+fn colors_listed(table: HostProcess) -> List<Color> {
+  List.filled_by(titles(table).count(title => title.contains("Flower")), _ => {
+    color = Color.all.max_by(color => dots_shown(table, art.shade(color))) else panic("it has some")
+    type_keys(table, "\t")
+    color
+  })
+}
+
+test "a colored piece comes back with its undo, its redo and its own twins" with scenarios {
+  gold = art.shade(:gold)
+  play(() => {
+    visit("6 6 2 2 7 7 c 4")
+    table = start()
+    expect titles(table) == ["> {todays_flower()}", "New sheet", "Menu"]
+    expect dots_shown(table, gold) == 168
+    type_keys(table, "_ u")
+    expect dots_on_table(table, gold) == 0
+    type_keys(table, "r")
+    expect dots_on_table(table, gold) == 168
+    type_keys(table, "p \t \r \t \t \t \t \r")
+    expect shows(table, "Butterfly rosette") and dots_on_table(table, gold) == 42
+    type_keys(table, "p \t \r \r")
+    finish(table)
+    expect card_count() == 1 and pieces().size == 1
+  })
+}
+
+test "a piece comes back after a kill, and a held key only opens it" with scenarios {
+  play(() => {
+    killed = start()
+    type_keys(killed, "e 6 l 2 l 4 u l")
+    kill(killed)
+    expect card_count() == 0
+    table = start()
+    for _ in 0..100 {
+      table.type_text("1")
+      _ = tasks.sleep(30ms)
+    }
+
+    expect shows(table, "Lower the pen") and dots_on_table(table, ink) == 33
+    expect pieces() is [kept] and kept.drawing.pen() == Dot { x: 8, y: 8 }
+    type_keys(table, "m")
+    expect shows(table, "Stroke length: long")
+    type_keys(table, "d r")
+    expect dots_on_table(table, ink) == 93
+    finish(table)
+    expect read_file("cards/card-001.txt") == card_after([
+      :change_length,
+      :stroke(:right),
+      :lift_pen,
+      :stroke(:down),
+      :lift_pen,
+      :stroke(:left),
+    ])
+  })
+}
+
+test "nine pieces take two pages, and only a change moves one to the front" with scenarios {
+  set_time_limit(120s)
+  switch = each("_", "\r")
+  latest: List<Color> = [:paper, :violet, :sky, :teal, :leaf, :gold, :apricot, :poppy]
+  play(() => {
+    visit(List.filled_by(8, i => "c {i + 1} f n ").join("") + "6")
+    for keys in ["{switch} {switch}", "1 8"] {
+      table = start()
+      expect titles(table)[8..] == ["Older pieces", "New sheet", "Menu"]
+      expect dots_shown(table, ink) == 17 and colors_listed(table) == latest
+      type_keys(table, "o")
+      expect titles(table) == [todays_flower(), "Older pieces", "New sheet", "Menu"]
+      type_keys(table, keys)
+      expect dots_on_table(table, art.shade(:rose)) + dots_on_table(table, ink) == grid.dot_count
+      finish(table)
+    }
+
+    table = start()
+    expect dots_shown(table, ink) == 17 and colors_listed(table) == [Color.rose] + latest[..7]
+    kill(table)
+  })
+}
+
+test "going from piece to piece makes each one card, until that's given away" with scenarios {
+  (upright, slanting) = (card_after([:stroke(:right)]), card_after([:stroke(:up_right)]))
+  play(() => {
+    visit("6")
+    table = start()
+    type_keys(table, "n 9 m")
+    slanting_screen = scene.frame(table).text()
+    type_keys(table, "g 2 s")
+    expect bottom_line(table) == "Your card is saved as card-001.txt."
+    expect read_file("cards/card-002.txt") == slanting
+    type_keys(table, "g 1 m")
+    expect scene.frame(table).text() == slanting_screen
+    finish(table)
+    expect card_count() == 2 and pieces().size == 2
+    remove_file("cards/card-001.txt")
+    visit("2")
+    expect read_file("cards/card-001.txt") == upright and card_count() == 2
+  })
+}
+
+test "two tables that change one piece leave two" with scenarios {
+  play(() => {
+    visit("6")
+    (first, second) = (start(), start())
+    for (table, keys) in [(first, "1"), (second, "1"), (first, "8"), (second, "9")] {
+      type_keys(table, keys)
+    }
+
+    finish(first)
+    finish(second)
+    for (key, dots) in [("1", 49), ("2", 45)] {
+      table = start()
+      expect titles(table).size == 4
+      type_keys(table, key)
+      expect dots_on_table(table, ink) == dots
+      type_keys(table, "u")
+      expect dots_on_table(table, ink) == 17
+      kill(table)
+    }
+  })
+}
+
+test "two tables that change one piece at the same instant leave two" with scenarios {
+  play(() => {
+    visit("6")
+    (first, second) = (start(), start())
+    for table in [first, second] { type_keys(table, "1") }
+    simulate(only: [:slow], () => {
+      first.type_text("8fq")
+      second.type_text("9fq")
+      expect first.wait_for_exit(1h) == 0 and second.wait_for_exit(1h) == 0
+    })
+
+    expect pieces().map(piece => count(piece, :ink)).sorted() == [45, 49]
+  })
+}
+
+test "a damaged piece is counted and left alone" with scenarios {
+  damaged = each("cards/pieces/piece-001", "cards/pieces/piece-002")
+  play(() => {
+    visit("6 f n 9")
+    write_file(damaged, "hello")
+    table = start()
+    expect titles(table).size == 3 and bottom_line(table) == "1 piece can't be read."
+    type_keys(table, "n 8 9")
+    expect bottom_line(table) == ""
+    finish(table)
+    again = start()
+    expect read_file(damaged) == "hello" and titles(again).size == 4
+    type_keys(again, "m g _")
+    expect bottom_line(again) == "1 piece can't be read."
+    kill(again)
+  })
+}
+
+test "with only damaged pieces, the table starts on the drawing page and counts them"
+    with scenarios {
+  play(() => {
+    for name in ["a", "b"] { write_file("cards/pieces/{name}", "hello") }
+    table = start()
+    expect shows(table, "> ↑ Up") and bottom_line(table) == "2 pieces can't be read."
+    finish(table)
+  })
+}
+
+test "a move of the lifted pen isn't a piece, but a stroke that's undone is" with scenarios {
+  play(() => {
+    visit("l 6")
+    expect names_in("cards").is_empty()
+    table = start()
+    expect shows(table, "> ↑ Up")
+    type_keys(table, "g")
+    expect titles(table) == ["New sheet", "Menu"]
+    type_keys(table, "d 6 u")
+    finish(table)
+    again = start()
+    expect card_count() == 0 and titles(again).size == 3 and dots_shown(again, ink) == 0
+    type_keys(again, "1 r")
+    expect dots_on_table(again, ink) == 17
+    kill(again)
+  })
+}
+
+type Change = Choice where it is :stroke(_) | :lift_pen | :undo | :redo | :change_length | :paint(_)
+
+fn keys_for(changes: [Change]) -> Text {
+  changes
+    .map(
+      change => "{if change is :paint(_) { "c" } else { "d" }} {choices.shortcut(change) else ' '}"
+    )
+    .join(" ")
+}
+
+test "stopping and going on gives the piece that drawing straight through would" (
+  before: [Change; 5],
+  after: [Change; 3],
+  is_killed: Bool,
+) with scenarios {
+  var state = App.new()
+  state.choose(:stroke(:right))
+  for change in before[..] + after[..] {
+    state.choose(:open(if change is :paint(_) { :color } else { :draw }))
+    state.choose(change)
+  }
+
+  play(() => {
+    table = start()
+    type_keys(table, "6 {keys_for(before)}")
+    if is_killed { kill(table) } else { finish(table) }
+    visit("1 {keys_for(after)}")
+    expect pieces() == [state.piece()]
+  })
+}
