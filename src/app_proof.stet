@@ -65,3 +65,14 @@ pub fn hops_visit_every_shape(start: App) -> List<Dot> {
 spec fn round(position: Int, size: Int) -> Int {
   if position < size { position } else { position - size }
 }
+
+// Picking a piece, once the picture on the table is safe, opens the drawing that was shown.
+pub fn a_piece_opens_as_shown(start: App, slot: Slot) -> Bool {
+  require start.light.lit() == :reopen(slot)
+  proved require start.has_nothing_to_lose()
+  claim result
+
+  var state = copy start
+  state.choose(:reopen(slot))
+  state.drawing == start.preview() and state.light.page is :draw
+}

@@ -18,7 +18,8 @@ import ./pauses { Pauses }
 import ./shelf
 import ./view
 
-// Nothing can replace or remove a card. The only file that's ever open is a trial with no name.
+// Nothing can replace or remove a card, or remove a piece. The only file that's ever open to write
+// is a trial with no name, and the only one that's replaced is a piece on the shelf.
 claim never uses files except [
   files.read,
   io.make_folders,
@@ -28,6 +29,8 @@ claim never uses files except [
   io.File.close,
   file_changes.Snapshot.replace_if_unchanged,
 ]
+
+claim never uses file_changes.Snapshot.replace_if_unchanged except [shelf.Place.keep]
 
 // Nothing else can call a picture saved.
 claim never uses App.note_saved except [cards.save_if_new]
@@ -77,11 +80,17 @@ fn main() -> u8 {
     every run_on_screen(closed, _) returned _ { kept.drawing == closed.drawing }
   }
 
+  // Then the piece has its last try, and the exit code says if that failed.
+  claim after keep_picture returned _ { keep_piece called }
+  claim if keep_piece returned false { result == 1 }
+
   // The table only opens on a folder that has taken a trial card.
   claim before run_on_screen(_, opened) { cards.try_folder(opened) returned _ }
 
   // This call starts a countdown, and its signal takes the place of the exit code.
-  claim before Signals.exit_with_signal(_) { keep_picture returned true }
+  claim before Signals.exit_with_signal(_) {
+    keep_picture returned true and keep_piece returned true
+  }
 
   options = cli.read<Options>("painter") catch e { return cli.report(e) }
   folder: Path = if options.folder is some(named) { named.path() } else { "cards" }
@@ -129,6 +138,9 @@ fn keep_picture(edit state: App, folder: Path) -> Bool {
 
 // Makes the last try to keep the piece. Returns false if that fails.
 fn keep_piece(state: App, folder: Path) -> Bool {
+  claim result == (keeper.keep_now returned none)
+  claim result or io.report called
+
   Keeper.note(state, Clock.now())
   reason = keeper.keep_now(folder) else return true
   _ = io.report(1, "painter: this piece isn't being kept: {reason}")

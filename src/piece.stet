@@ -41,8 +41,16 @@ pub fn Record.encode(self) -> List<u8> {
 
 // Returns none unless the file is a whole, undamaged piece.
 pub fn decode(file: [u8]) -> Record? {
+  claim if result is not none { file.starts_with(heading) }
+
   rest = try file.strip_prefix(heading)
   checksum = try rest.be32(0)
   body = rest[4..]
   if crc.crc32(0, body) == checksum { bytes.try_decode<Record>(body) } else { none }
+}
+
+pub fn a_record_reads_back(record: Record) -> Bool {
+  claim result
+
+  decode(record.encode()) == record
 }

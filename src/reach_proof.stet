@@ -2,9 +2,9 @@
 // through the same functions that the timer and the keys call.
 part of view
 
-// Whatever a helper did before, six unhurried presses at most pick any choice: two to set the light
-// cycling, three to open pages, and one for the choice. The one exception is a light that was left
-// standing on Save and quit, which the first press picks.
+// Whatever a helper did before, six unhurried presses at most pick any choice but the shelf's own:
+// two to set the light cycling, three to open pages, and one for the choice. The one exception is a
+// light that was left standing on Save and quit, which the first press picks.
 pub fn a_switch_reaches_any_choice(
   start: App,
   switch: Key,
@@ -33,6 +33,55 @@ pub fn a_switch_reaches_any_choice(
   if page is not :menu { go_to(edit state, page, switch, times[4], folder) }
   wait_for(edit state, goal)
   read_key(edit state, switch, times[5]) == goal and state.drawing == drawing
+}
+
+// From the shelf page as it opens, one unhurried press for each page of newer pieces, and then one
+// more, picks any piece that was read.
+pub fn a_switch_reaches_any_piece(
+  start: App,
+  switch: Key,
+  times: [Duration],
+  wanted: Size,
+  folder: Path,
+) -> Bool {
+  require switch is :char(' ') | :enter
+  require start.light.page is :shelf, start.light.mode is :cycling
+  require start.light.pieces.first_shown == 0, wanted < start.light.pieces.entries.size
+  require times.size == wanted / 8 + 1
+  require every i in 1..times.size { times[i] - times[i - 1] >= 750ms }
+  proved require is_settled(start, times[0])
+  claim result
+
+  var state = copy start
+  for turns in 0..wanted / 8 {
+    invariant state.light.page is :shelf and state.light.mode is :cycling
+    invariant state.light.pieces.entries == start.light.pieces.entries
+    invariant state.light.pieces.first_shown == 8 * turns
+    invariant state.drawing == start.drawing and is_settled(state, times[turns])
+
+    turn_to_older(edit state, switch, times[turns], folder)
+  }
+
+  slot = wanted % 8
+  proof choices.every_shown_piece_is_offered(state.light.pieces, slot)
+  wait_for(edit state, :reopen(slot))
+  read_key(edit state, switch, times[wanted / 8]) == :reopen(slot)
+    and state.light.pieces.at(slot) == start.light.pieces.entries[wanted]
+    and state.drawing == start.drawing
+}
+
+fn turn_to_older(edit state: App, switch: Key, now: Duration, folder: Path) {
+  require switch is :char(' ') | :enter
+  proved require is_settled(state, now)
+  proved require state.light.page is :shelf, state.light.mode is :cycling
+  proved require state.light.pieces.first_shown + 8 < state.light.pieces.entries.size
+  claim state.light.page is :shelf and state.light.mode is :cycling
+  claim state.light.pieces.entries == old state.light.pieces.entries
+  claim state.light.pieces.first_shown == old state.light.pieces.first_shown + 8
+  claim state.drawing == old state.drawing and settles_after(state, now)
+
+  wait_for(edit state, :older_pieces)
+  press_once(edit state, switch, now, folder)
 }
 
 spec fn is_settled(state: App, now: Duration) -> Bool {
@@ -89,6 +138,7 @@ fn wait_for(edit state: App, choice: Choice) {
   claim never panics
   claim state.light.lit() == choice and state.light.mode is :cycling
   claim state.drawing == old state.drawing
+  claim state.light.page == old state.light.page and state.light.pieces == old state.light.pieces
   claim state.presses == old state.presses and state.last_pick == old state.last_pick
 
   offered = state.light.choices()

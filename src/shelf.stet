@@ -72,6 +72,24 @@ pub fn Place.has_kept(self, version: Version) -> Bool { @kept == version }
 
 // Puts the record in its file, or in a new one if that's no longer this table's.
 pub fn Place.keep(edit self, folder: Path, record: Record) {
+  // All that's ever replaced is a file on the shelf that holds a version of this table's own.
+  claim before Snapshot.replace_if_unchanged(seen, path, _) {
+    (old @name is some(name) and path == piece_path(folder, name))
+      and seen.bytes is some(file)
+      and file.starts_with(piece.heading)
+      and last piece.decode(file) returned some(had)
+      and (had.version == record.version or (old @ours).has(had.version))
+  }
+
+  claim every version in @ours { version == record.version or (old @ours).has(version) }
+
+  // A change only counts as kept once it has been written.
+  claim if succeeds { @has_kept(record.version) }
+  claim if @has_kept(record.version) and not (old self).has_kept(record.version) {
+    any Snapshot.replace_if_unchanged(_, _, file) returned _ { is_file_of(file, record.version) }
+      or any io.save_new(_, file, _) returned _ { is_file_of(file, record.version) }
+  }
+
   if not @has_kept(record.version) {
     @kept = none
     @was_changed_here = true
@@ -96,6 +114,10 @@ pub fn Place.keep(edit self, folder: Path, record: Record) {
   }
 
   @add(folder, record)
+}
+
+spec fn is_file_of(file: [u8], version: Version) -> Bool {
+  any Record.encode(record) returned encoded { record.version == version and encoded == file }
 }
 
 // Returns false if the file has changed since it was seen.

@@ -89,6 +89,11 @@ fn carry_out(edit state: App, choice: Choice, folder: Path) {
     chosen == choice and (not needs_card or ready.has_nothing_to_lose())
   }
 
+  // A piece has a last try before it's left.
+  claim before App.choose(_, _) {
+    not (old state).is_left_by(choice) or keeper.keep_now returned _
+  }
+
   claim needs_card or cards.save_if_new never called
   claim (ui.quit called) == (choice is :quit)
 
