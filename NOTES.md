@@ -46,7 +46,7 @@ None.
 - If the last try on leaving a piece fails, I still leave it, and the bottom line says `The piece you left wasn't kept:` and why. It isn't tried again.
 - If a piece is kept and only the note of its last card can't be written, nothing is said. It may make a second card another day.
 - A piece's file takes the lowest free number, as in pieces/piece-001. It can be renamed.
-- If another table has changed my piece's file, or it's damaged, my version becomes a new piece at my next change. So it does when I leave it or open the shelf, if I changed it since I opened it.
+- If another table has changed my piece's file, or it's damaged, my version becomes a new piece at my next change. If I've already changed it since I opened it, that happens within a second.
 - A piece that's cleared away by hand while it's on a table stays away, unless it's changed again.
 - The shelf's order and dates go by the computer's clock at each piece's last change. If the time zone isn't known, dates are in UTC.
 - Folders and hidden files in `pieces` are neither listed nor counted. If `pieces` can't be listed, the table still opens, and the bottom line says why.

@@ -154,6 +154,18 @@ test "two tables that change one piece leave two" with scenarios {
   })
 }
 
+test "a version that another table went on from outlives a kill of its own table" with scenarios {
+  play(() => {
+    first = start()
+    type_keys(first, "6")
+    second = start()
+    type_keys(second, "1 u 9")
+    kill(first)
+    finish(second)
+    expect pieces().map(piece => piece.drawing.pen()) == [Dot { x: 4, y: -4 }, Dot { x: 4, y: 0 }]
+  })
+}
+
 test "two tables that change one piece at the same instant leave two" with scenarios {
   play(() => {
     visit("6")

@@ -11,13 +11,25 @@ import ./shelf { Place }
 // A disk that has stopped answering mustn't hold the table, or leave the painter untold.
 const time_to_try = 15s
 
+// Another table may open this one's latest version and change it. That's noticed within this time.
+const check_gap = 500ms
+
 // Woken when a try is due or has ended.
 const progress = tasks.Notify.new()
 
 // Woken when `Keeper.problem` has a new answer.
 pub const news = tasks.Notify.new()
 
-pub shared port Keeper = Desk { note, problem, place, is_due, is_trying, begin_try, end_try }
+pub shared port Keeper = Desk {
+  note,
+  problem,
+  place,
+  is_due,
+  holds_kept_work,
+  is_trying,
+  begin_try,
+  end_try,
+}
 
 // One sheet's time on the table. It has no record until the sheet is a piece.
 data Sitting {
@@ -63,6 +75,8 @@ fn Desk.place(self) -> Place { @sitting.place }
 
 fn Desk.is_due(self) -> Bool { @is_due }
 
+fn Desk.holds_kept_work(self) -> Bool { @sitting.place.was_changed_here and @problem() is none }
+
 fn Desk.is_trying(self) -> Bool { @is_trying }
 
 fn Desk.begin_try(edit self) -> Sitting {
@@ -81,8 +95,12 @@ fn Desk.end_try(edit self, tried: Sitting) {
 
 // Keeps each change, until it's canceled. Those that come during a try are kept together.
 pub fn keep_up(folder: Path) {
-  while progress.wait_until(() => Keeper.is_due()) and not tasks.is_canceled() {
-    pauses.leave_out_stalls(() => { _ = keep_now(folder) })
+  loop {
+    is_due = progress.wait_until(check_gap, () => Keeper.is_due())
+    if tasks.is_canceled() { return }
+    if is_due or Keeper.holds_kept_work() {
+      pauses.leave_out_stalls(() => { _ = keep_now(folder) })
+    }
   }
 }
 

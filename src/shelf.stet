@@ -54,7 +54,7 @@ pub type Place {
 
   // The table's latest version, once that's safely in the file.
   kept: Version? = none,
-  was_changed_here: Bool = false,
+  pub readonly was_changed_here: Bool = false,
 
   // The piece's last card, as this table knew it when it last read or wrote the file.
   card: CardNote? = none,
