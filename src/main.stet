@@ -38,7 +38,7 @@ claim never uses App.note_found except [cards.save_if_new]
 
 // A drawing table where one short stroke repeats into a whole pattern.
 data Options {
-  folder: cli.File?,            // where cards are saved, or else in ./cards
+  folder: cli.File?,            // where cards and pieces are kept, or else in ./cards
   pace: Pace = app.usual_pace,  // how long the light stays on each choice
 }
 
