@@ -131,8 +131,6 @@ pub proof fn every_choice_can_be_reached(start: Page, choice: Choice) {
 pub proof fn every_shown_piece_is_offered(pieces: Listing, slot: Slot) {
   require slot < pieces.shown_count()
   claim Page.shelf.choices(pieces).has(:reopen(slot))
-
-  prove Page.shelf.choices(pieces)[slot] == :reopen(slot)
 }
 
 // Returns a page that offers the choice.

@@ -54,7 +54,6 @@ pub fn a_switch_reaches_any_piece(
 
   var state = copy start
   for turns in 0..wanted / 8 {
-    invariant state.light.page is :shelf and state.light.mode is :cycling
     invariant state.light.pieces.entries == start.light.pieces.entries
     invariant state.light.pieces.first_shown == 8 * turns
     invariant state.drawing == start.drawing and is_settled(state, times[turns])
