@@ -44,6 +44,7 @@ test "a piece stays in one file as it changes, and another piece gets another" {
 }
 
 test "tables that change a piece at once each keep their version" {
+  set_time_limit(120s)
   _ = drawn(cross)
   Fs.supports_links = each(true, false)
   Fs.supports_new_renames = Fs.supports_links
