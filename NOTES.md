@@ -15,6 +15,8 @@ None.
 9. A piece comes back exactly as I left it, undo and redo included, unless I was told that it wasn't being kept. On a healthy disk, a kill or a power cut loses only the last second, and never leaves half a change.
 10. No table ever writes over another's work, or over a file that can't be read as a piece. The program never removes a piece.
 11. I can reach every piece with the single key, with no deadline.
+12. Color the rest leaves no bare shape in the picture that I see, and changes no dot there that had ink or a color.
+13. One Undo takes all of Color the rest back.
 
 ## Other rules
 - The sheet is 41 dots square, and borders and wallpapers repeat every 16 dots.
@@ -27,7 +29,10 @@ None.
 - Picking *No color* puts a spot in my own twin, as any color does. Later strokes, undo, redo and changes of pattern never move a spot.
 - Picking the color that a shape already shows makes a mark only if my own twin lacks that color in another pattern where it's still a shape. Undoing that mark changes nothing in this pattern.
 - The background is a shape too. Hops go from the center outward, by each shape's nearest twin, and coloring starts at the first shape with no color.
-- Undo takes back a stroke, a move of the lifted pen or a color, but not a change of pattern. A new mark ends the chance to redo.
+- Color the rest takes the bare shapes in the order of hops. Each gets the color that the fewest shapes have so far, counting those that it has just colored, and a shape and its twins count as one. A tie goes to the first of gold, rose, sky, leaf, violet, apricot, teal and poppy.
+- It puts a spot in my own twin of each of those shapes, just as if I had colored them in that order. So where another pattern joins two of them, the later one's color shows. It acts once, and shapes that come later aren't given new colors.
+- After Color the rest, the same shape is chosen, and the light and the glow do what they do after any color. If no shape is bare, it makes no mark, leaves the light and the glow as they are, and says `Every shape has a color already.`
+- Undo takes back a stroke, a move of the lifted pen, a color or all of Color the rest, but not a change of pattern. Undoing Color the rest chooses the first shape that it colored. A new mark ends the chance to redo.
 - The light stays 2 s on each choice at first, and 1 s longer after a press. It can be made as slow as you like, but no faster than 1 s.
 - The single key is ignored within 0.75 s of the last press that counted, or 0.25 s of its last repeat, whatever came between. Space and Enter share that timing, and the light waits while either is held.
 - Every other key that picks a choice is ignored within the same times, unless another key came between, even if its first press opened another page. Being ignored changes nothing. Keys that only move the light count every time.
