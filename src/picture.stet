@@ -18,6 +18,9 @@ pub table Color | title: Str {
 
 pub type Paint = ink | wash(Color)
 
+// A color for the shape that `spot` is in, and all its twins.
+pub data Fill { spot: Dot, color: Color }
+
 // Only the entries of homes are used, and every other dot shows the paint of its home.
 pub type Picture { pub readonly pattern: Pattern, paints: [Paint; grid.dot_count] }
 
@@ -69,6 +72,33 @@ pub fn Picture.fill(edit self, spot: Dot, color: Color) {
 
     @paints[home.index()] = :wash(color)
   }
+}
+
+// Makes the fills in order, so a later one covers an earlier one that's in the same shape.
+pub fn Picture.fill_each(edit self, fills: [Fill]) {
+  for fill in fills { @fill(fill.spot, fill.color) }
+}
+
+// Returns a color for each bare shape, from the center outward.
+pub fn Picture.fills_for_rest(self) -> List<Fill> {
+  spots = @spots()
+  var paints = spots.map(spot => @at(spot)), fills = List<Fill>()
+  for i, spot in spots {
+    if @at(spot) != :wash(:paper) { continue }
+    color = rarest_color(paints)
+    paints[i] = :wash(color)
+    fills.push(Fill { spot, color })
+  }
+
+  fills
+}
+
+// A tie goes to the first of these.
+const colors_for_rest: [Color; 8] = [:gold, :rose, :sky, :leaf, :violet, :apricot, :teal, :poppy]
+
+fn rarest_color(paints: [Paint]) -> Color {
+  colors_for_rest.min_by(color => paints.count(paint => paint == :wash(color)))
+    else panic("there are colors")
 }
 
 // Returns the homes of the shape that `spot` is in, which stand for the shape and all its twins.

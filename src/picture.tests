@@ -137,3 +137,42 @@ test "the shapes that a disk at the center would hide come before all the others
     picture.spots().map(spot => picture.shape_at(spot).any(dot => covered.at(dot) is not :ink))
   expect shows.is_sorted()
 }
+
+// Square rings around the center, which leave ten shapes.
+fn rings() -> Picture {
+  var picture = Picture.blank(:flower)
+  for x in 2..20 by 2 { picture.draw(Dot { x, y: 0 }.stroke(:down, x)) }
+  picture
+}
+
+// Each ring's paint, from the center outward.
+fn ring_paints(picture: Picture) -> List<Paint> {
+  List.filled_by(10, ring => picture.at(Dot { x: 2 * ring + 1, y: 0 }))
+}
+
+fn washes(colors: [Color]) -> List<Paint> { colors.map(color => Paint.wash(color)) }
+
+test "bare shapes take the eight colors in turn, from the center outward" {
+  var picture = rings()
+  picture.fill_each(picture.fills_for_rest())
+  expect ring_paints(picture)
+    == washes([:gold, :rose, :sky, :leaf, :violet, :apricot, :teal, :poppy, :gold, :rose])
+  expect picture.fills_for_rest().is_empty()
+}
+
+test "colors that are further out count too, and a large shape counts no more than a small one" {
+  var picture = rings()
+  picture.fill(Dot { x: 3, y: 0 }, :gold)
+  picture.fill(Dot { x: 19, y: 0 }, :rose)
+  picture.fill_each(picture.fills_for_rest())
+  expect ring_paints(picture)
+    == washes([:sky, :gold, :leaf, :violet, :apricot, :teal, :poppy, :gold, :rose, :rose])
+}
+
+test "a color that many shapes have is passed over for as long as others are rarer" {
+  var picture = rings()
+  for x in [1, 3] { picture.fill(Dot { x, y: 0 }, :gold) }
+  picture.fill_each(picture.fills_for_rest())
+  expect ring_paints(picture)
+    == washes([:gold, :gold, :rose, :sky, :leaf, :violet, :apricot, :teal, :poppy, :rose])
+}
