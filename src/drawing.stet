@@ -6,13 +6,16 @@ part color_proof
 
 import bytes { Bytes }
 import ./grid { Dot, Stroke }
-import ./picture { Color, Paint, Picture }
+import ./picture { Color, Fill, Paint, Picture }
 import ./symmetry { Pattern }
 
 pub type Mark =
   | line(Stroke)
   | travel(Stroke)  // a move with the pen lifted
   | fill(Dot, Color)
+  | fills(Fills)  // several colors that are one step for undo
+
+pub type Fills = List<Fill> where it.size > 0
 
 pub type Drawing {
   pub readonly pattern: Pattern,
@@ -82,7 +85,7 @@ pub fn Drawing.switch_to(edit self, pattern: Pattern) {
 }
 
 // Whether there's a line or a color. A move of the lifted pen is neither.
-pub fn Drawing.is_begun(self) -> Bool { @marks.any(mark => mark is :line(_) | :fill(_, _)) }
+pub fn Drawing.is_begun(self) -> Bool { @marks.any(mark => mark is not :travel(_)) }
 
 // The pen is where its last stroke ended, so an undo takes it back too.
 pub fn Drawing.pen(self) -> Dot {
@@ -99,7 +102,7 @@ spec fn pen_after(marks: [Mark]) -> Dot {
   last = marks.last() else return grid.center
   match last {
     :line(stroke) | :travel(stroke) => stroke[stroke.size - 1]
-    :fill(_, _) => pen_after(marks[..marks.size - 1])
+    :fill(_, _) | :fills(_) => pen_after(marks[..marks.size - 1])
   }
 }
 
@@ -145,6 +148,20 @@ pub fn Drawing.color(edit self, chosen: Dot, color: Color) {
   }
 
   proof spot_colors_the_twin(self, twin, spot, color)
+}
+
+// Colors every bare shape with one mark, from a spot in the painter's own twin of each. Returns
+// false if none is bare.
+pub fn Drawing.color_rest(edit self) -> Bool {
+  sheet = @picture()
+  own_strokes = @own_strokes()
+  fills = sheet.fills_for_rest().map(fill => {
+    Fill { ..fill, spot: sheet.spot_in(sheet.own_twin(fill.spot, own_strokes), fill.spot) }
+  })
+
+  if fills.is_empty() { return false }
+  @add(:fills(fills))
+  true
 }
 
 // Whether there's a pattern in which `twin` is still a shape, and its `spot` has another color.
@@ -193,6 +210,7 @@ pub fn Drawing.picture(self) -> Picture {
       :line(stroke) => sheet.draw(stroke)
       :travel(_) => {}
       :fill(spot, color) => sheet.fill(spot, color)
+      :fills(fills) => sheet.fill_each(fills)
     }
   }
 

@@ -48,7 +48,38 @@ test "any marks give the plain painter's picture" (pattern: Pattern, marks: [Mar
     drawing.add(mark)
     if mark is :line(stroke) { painter.draw(stroke) }
     if mark is :fill(spot, color) { painter.fill(spot, color) }
+    if mark is :fills(fills) {
+      for fill in fills { painter.fill(fill.spot, fill.color) }
+    }
   }
 
   expect painter.matches(drawing.picture())
+}
+
+test "coloring the rest is one mark, which leaves the pen where it was" {
+  var drawing = Drawing.new(:flower)
+  drawing.steer([:right, :right, :down, :down, :up_left, :up_left, :up])
+  before = copy drawing
+  expect drawing.color_rest() and drawing.pen() == before.pen()
+  expect drawing.marks.last() is :fills(fills) and fills.size == 2
+  colored = copy drawing
+  expect drawing.undo() and drawing.marks == before.marks
+  expect drawing.redo() and drawing == colored
+}
+
+test "with no bare shape, coloring the rest keeps the chance to redo" {
+  var drawing = colored_triangle()
+  expect drawing.color_rest()
+  drawing.steer([:up])
+  expect drawing.undo()
+  before = copy drawing
+  expect not drawing.color_rest() and drawing == before
+}
+
+test "coloring the rest begins a piece, and lines that come later don't change its colors" {
+  var drawing = Drawing.new(:flower)
+  expect drawing.color_rest() and drawing.is_begun()
+  drawing.steer([:right, :right, :down, :down, :up_left, :up_left])
+  sheet = drawing.picture()
+  expect grid.dots.all(dot => sheet.at(dot) is :ink | :wash(:gold))
 }
