@@ -181,7 +181,8 @@ pub fn App.choose(edit self, choice: Choice) {
   }
 
   // No other choice touches the drawing, or raises or lowers the pen, or changes a stroke's length.
-  claim choice is :stroke(_) | :paint(_) | :undo | :redo | :switch_to(_) | :new_sheet | :reopen(_)
+  claim choice is :stroke(_) | :paint(_) | :color_rest | :undo | :redo
+    or choice is :switch_to(_) | :new_sheet | :reopen(_)
     or @drawing == old @drawing
   claim choice is :new_sheet | :reopen(_)
     or @is_pen_down == ((old @is_pen_down) != (choice is :lift_pen))
@@ -196,6 +197,7 @@ pub fn App.choose(edit self, choice: Choice) {
     }
     :hop => @hop()
     :paint(color) => @paint(color)
+    :color_rest => @color_rest()
     :undo => @undo()
     :redo => if not @drawing.redo() { @notice = "There's nothing to redo." }
     :change_length => @length = Length.all[(Int(@length) + 1) % Length.all.size]
@@ -384,6 +386,16 @@ fn App.hop(edit self) {
 fn App.paint(edit self, color: Color) {
   chosen = @spot() else return @note_no_shapes()
   @drawing.color(chosen, color)
+  @show_new_color()
+}
+
+fn App.color_rest(edit self) {
+  if @drawing.color_rest() { return @show_new_color() }
+  if @spot() is none { return @note_no_shapes() }
+  @notice = "Every shape has a color already."
+}
+
+fn App.show_new_color(edit self) {
   @is_glowing = false
   @light.open(:color)
 }
@@ -400,8 +412,9 @@ fn App.open(edit self, page: Page) {
   }
 }
 
-// Undoing a color goes back to its shape, ready for another.
+// Undoing a color goes back to its shape, ready for another. For several, that's the first.
 fn App.undo(edit self) {
   if @drawing.marks.last() is :fill(spot, _) { @choose_shape(spot) }
+  if @drawing.marks.last() is :fills(fills) { @choose_shape(fills[0].spot) }
   if not @drawing.undo() { @notice = "There's nothing to undo." }
 }

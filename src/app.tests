@@ -62,10 +62,36 @@ test "undoing a color goes back to its shape" {
   expect app.drawing == after(star + [:paint(:teal)]).drawing
 }
 
+test "after Color the rest the same shape is chosen, with the light and the glow as after a color" {
+  var app = after(star + List.filled(each(0..3), Choice.hop))
+  for _ in 0..10 { app.light.tick() }
+  expect app.light.lit() == :color_rest and app.is_glowing
+  var painted = copy app
+  painted.choose(:paint(:teal))
+  app.choose(:color_rest)
+  expect app == App { ..painted, drawing: app.drawing }
+  expect [color_at(app, 4, 1), color_at(app, 7, 4), color_at(app, 20, 20)] == [:gold, :rose, :sky]
+}
+
+test "undoing Color the rest chooses the first shape that it colored" {
+  app = after(star + [:paint(:rose), :color_rest, :undo])
+  expect app.is_glowing and app.drawing.marks == after(star + [:paint(:rose)]).drawing.marks
+  expect after(star + [:paint(:rose), :color_rest, :undo, :paint(:teal)]).drawing
+    == after(star + [:paint(:rose), :hop, :paint(:teal)]).drawing
+}
+
+test "with no bare shape, Color the rest only says so" {
+  var app = after(star + [:color_rest, :paint(:teal), :undo])
+  app.light.tick()
+  before = copy app
+  app.choose(:color_rest)
+  expect app == App { ..before, notice: "Every shape has a color already." }
+}
+
 test "a sheet that's all ink says that there's nothing to color" {
   var app = App.new()
   app.drawing.add(:line(grid.dots))
-  app.choose(each(:open(:color), :hop, :paint(:rose)))
+  app.choose(each(:open(:color), :hop, :paint(:rose), :color_rest))
   expect app.notice.contains("no room") and app.drawing.marks.size == 1
 }
 
@@ -113,7 +139,7 @@ test "after anything at all, the single key reaches any choice" (
   if app.light.page is not :menu { app.pick(edit now, :open(:menu)) }
   route: List<Page> = match goal {
     :stroke(_) | :lift_pen | :undo | :open(:menu) => [:draw]
-    :hop | :paint(_) => [:color]
+    :hop | :paint(_) | :color_rest => [:color]
     :open(:patterns(_)) => [:families]
     :switch_to(pattern) => [:families, :patterns(pattern.family())]
     :new_sheet | :quit => [:finish]

@@ -11,6 +11,7 @@ pub type Choice =
   | lift_pen  // or lower it
   | hop       // to the next shape
   | paint(Color)
+  | color_rest
   | undo
   | redo
   | change_length
@@ -34,7 +35,7 @@ pub fn Page.choices(self, pieces: Listing = Listing.empty()) -> Choices {
       + [:lift_pen, :undo, :open(:color), :open(:menu)]
     :color => [Choice.hop]
       + Color.all.map(color => Choice.paint(color))
-      + [:undo, :open(:draw), :open(:menu)]
+      + [:color_rest, :undo, :open(:draw), :open(:menu)]
     :menu => [
       :open(:draw),
       :open(:color),
@@ -84,6 +85,7 @@ pub table shortcut(choice: Choice) -> Char? {
   :hop                                 => 'n'
   :paint(:paper)                       => '0'
   :paint(color)                        => Char(u8('1' + Int(color)))
+  :color_rest                          => 'a'
   :open(:draw)                         => 'd'
   :open(:color)                        => 'c'
   :open(:menu)                         => 'm'
@@ -137,7 +139,7 @@ pub proof fn every_shown_piece_is_offered(pieces: Listing, slot: Slot) {
 pub fn page_with(choice: Choice) -> Page {
   match choice {
     :stroke(_) | :lift_pen | :undo | :open(:menu) => :draw
-    :hop | :paint(_) => :color
+    :hop | :paint(_) | :color_rest => :color
     :open(:patterns(_)) => :families
     :switch_to(pattern) => :patterns(pattern.family())
     :new_sheet | :quit => :finish

@@ -155,13 +155,15 @@ fn draw_panel(edit frame: Frame, left: Int, top: Int, state: App, notice: Str) {
   }
 
   below = top + 4 + state.light.choices().size
-  for row, line in wrapping.at_spaces(notice, F64(panel_width), word => F64(word.char_count())) {
-    frame.put(left, below + row, line, strong)
-  }
+  lines = wrapping.at_spaces(notice, F64(panel_width), word => F64(word.char_count()))
+  for row, line in lines { frame.put(left, below + row, line, strong) }
 
+  // A long notice on a long page pushes the help down, but never onto the bottom line.
+  help_row = max(top + 20, below + lines.size)
   (first, second) = help(state.light.mode)
-  frame.put(left, top + 20, first, plain)
-  frame.put(left, top + 21, second, plain)
+  for row, line in [first, second] {
+    if help_row + row < top + min_rows - 1 { frame.put(left, help_row + row, line, plain) }
+  }
 }
 
 table help(mode: light.Mode) -> (Str, Str) {
@@ -177,6 +179,7 @@ fn title(state: App, choice: Choice) -> Text {
     :lift_pen => if state.is_pen_down { "Lift the pen" } else { "Lower the pen" }
     :hop => "Next shape"
     :paint(color) => color.title
+    :color_rest => "Color the rest"
     :undo => "Undo"
     :redo => "Redo"
     :change_length => "Stroke length: {state.length.name}"

@@ -181,13 +181,13 @@ test "a gold triangle stays gold while another pattern is only lit" {
 
 test "a notice that doesn't fit beside the warning is shown in full, on the longest page" {
   var state = after([:open(:color)]), frame = Frame.new((78, 24))
-  state.notice = "Your picture is still here, but it isn't saved: {FsError.missing}"
+  state.notice = "Your picture is still here, but it isn't saved: {each(FsError.all)}"
   draw(edit frame, state, :full)
   lines = frame.text().lines().map(line => copy line)
   expect lines[23].trim() == "This piece isn't being kept: {FsError.full}."
-  expect lines[17..20]
-      .map(line => line.cut_text("█   ").1 else "")
-      .map(text => text.trim())
-      .join(" ")
-    == state.notice
+  below_choices = lines[18..23].map(line => {
+    copy line.char_list()[art.side..].map(char => "{char}").join("").trim()
+  })
+
+  expect below_choices.join(" ").starts_with("{state.notice} Space picks what's lit.")
 }

@@ -365,6 +365,18 @@ test "each color paints the shade that its name says, by its title and its digit
   expect after_typing("c{digit}").state.drawing.picture() == sheet
 }
 
+test "Color the rest comes between No color and Undo, and its key works on that page only" {
+  var desk = after_typing("c")
+  lines = desk.text().lines().map(line => copy line)
+  expect lines[13].contains("No color") and lines[15].contains("Undo")
+  expect lines[14].contains("Color the rest") and lines[14].trim().ends_with(" a")
+  desk.type_keys(each("a", "A"))
+  expect desk.dots_of(:gold) == grid.dots
+  for page in ["", "m", "p", "p\t\r", "f", "g"] {
+    expect after_typing("{page}a").state.drawing.marks.is_empty()
+  }
+}
+
 test "off the drawing page, the arrows move the light and not the pen" {
   var desk = after_typing("c{up}{up}{right}")
   expect desk.state.light.lit() == Page.color.choices().last()
@@ -452,7 +464,7 @@ test "on a full disk the picture stays, and can be saved later" {
 }
 
 const sample_keys: List<Text> =
-  ["\t", "\r", " ", " ", up, right] + "1234567890cdefglmnoprsuz+-".char_list().map(c => "{c}")
+  ["\t", "\r", " ", " ", up, right] + "1234567890acdefglmnoprsuz+-".char_list().map(c => "{c}")
 
 test "no run of keys and waits breaks the screen" (steps: [u8; 30]) {
   shelve(9)
