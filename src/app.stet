@@ -315,11 +315,12 @@ pub fn App.drawing_in(self, slot: Slot) -> Drawing {
   @other_piece(slot)?.record.version.piece.drawing else @drawing
 }
 
-// The piece that's lit, or the drawing as it would be in the pattern that's lit.
+// The piece that's lit, or the drawing as the pattern or Color the rest that's lit would leave it.
 pub fn App.preview(self) -> Drawing {
   if @light.lit() is :reopen(slot) { return @drawing_in(slot) }
   var shown = copy @drawing
   if @light.lit() is :switch_to(pattern) { shown.switch_to(pattern) }
+  if @light.lit() is :color_rest { _ = shown.color_rest() }
   shown
 }
 

@@ -53,7 +53,7 @@ pub fn draw(edit frame: Frame, state: App, unkept: FsError? = none) {
 
   (bottom_line, overflow) = fit(notices(state, unkept), frame.columns - left)
   frame.put(left, top + rows.size, bottom_line, strong)
-  draw_panel(edit frame, left + art.side * scale + gap, top, state, overflow)
+  draw_panel(edit frame, left + art.side * scale + gap, top, state, sheet.pattern, overflow)
 }
 
 // The most pressing is first.
@@ -82,7 +82,7 @@ fn accents(state: App, sheet: Picture) -> Accents {
       if state.light.lit() is :stroke(direction) { preview_stroke(edit shown, state, direction) }
       mark_pen(edit shown, state)
     }
-    :color => mark_shape(edit shown, state, sheet)
+    :color => if state.light.lit() is not :color_rest { mark_shape(edit shown, state, sheet) }
     :menu | :families | :patterns(_) | :finish | :shelf => {}
   }
 
@@ -132,8 +132,7 @@ fn mark_pen(edit shown: Accents, state: App) {
   }
 }
 
-fn draw_panel(edit frame: Frame, left: Int, top: Int, state: App, notice: Str) {
-  pattern = state.preview().pattern
+fn draw_panel(edit frame: Frame, left: Int, top: Int, state: App, pattern: Pattern, notice: Str) {
   frame.put(left, top, "Gentle Pattern Painter", strong)
   frame.put(left, top + 1, "{pattern.title} {pattern.family().name}", plain)
   frame.put(left, top + 2, recipe(pattern), faint)

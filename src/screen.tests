@@ -70,6 +70,7 @@ test "a color or a pattern that's lit shows just what picking it gives" (
 ) {
   (page, choice) = each(
     (choices.Page.color, Choice.paint(:teal)),
+    (choices.Page.color, Choice.color_rest),
     (choices.Page.patterns(:border), Choice.switch_to(:vine)),
   )
 
@@ -78,6 +79,14 @@ test "a color or a pattern that's lit shows just what picking it gives" (
   for _ in 0..hops { state.choose(:hop) }
   state.light_up(choice)
   expect colors_shown(state) == colors_of(state.picture_after(choice))
+}
+
+test "nothing glows while Color the rest is lit, even if no shape is bare" {
+  var state = star(:flower)
+  for choice in [Choice.open(:color), :color_rest, :hop] { state.choose(choice) }
+  expect has_visible_glow(state)
+  state.light_up(:color_rest)
+  expect colors_shown(state) == colors_of(state.drawing.picture())
 }
 
 type Hops = Int where 0 <= it <= 3
