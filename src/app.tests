@@ -243,6 +243,52 @@ test "a color stays with my own twin, in every pattern where that's still a shap
   }
 }
 
+// A drawing on the color page, in which a few shapes may have been colored or cleared.
+fn partly_colored(pattern: Pattern, steps: [Step], colors: [(Hops, Color)]) -> App {
+  drawn = steps.flat_map(step => choices_for(step))
+  colored = colors.flat_map(((hops, color)) => List.filled(hops, Choice.hop) + [:paint(color)])
+  after([Choice.switch_to(pattern)] + drawn + [:open(:color)] + colored)
+}
+
+test "Color the rest gives the plain painter's picture" (
+  pattern: Pattern,
+  steps: [Step; 5],
+  colors: [(Hops, Color); 3],
+) {
+  var app = partly_colored(pattern, steps, colors), painter = Painter.new(app.drawing.pattern)
+  for mark in app.drawing.marks {
+    if mark is :line(stroke) { painter.draw(stroke) }
+    if mark is :fill(spot, color) { painter.fill(spot, color) }
+  }
+
+  painter.color_rest(app.drawing.picture().spots())
+  app.choose(:color_rest)
+  expect painter.matches(app.drawing.picture())
+}
+
+test "in every pattern, Color the rest looks as if each bare shape was colored by hand" (
+  pattern: Pattern,
+  steps: [Step; 5],
+  colors: [(Hops, Color); 2],
+) {
+  var at_once = partly_colored(pattern, steps, colors), by_hand = copy at_once
+  at_once.choose(:color_rest)
+  colored = at_once.drawing.picture()
+  for _ in colored.spots() {
+    by_hand.choose(:open(:color))  // This chooses the first bare shape.
+    spot = by_hand.spot() else break
+    if by_hand.drawing.picture().at(spot) != :wash(:paper) { break }
+    :wash(color) = colored.at(spot) else panic("it's in a shape")
+    by_hand.choose(:paint(color))
+  }
+
+  for other in Pattern.all {
+    at_once.choose(:switch_to(other))
+    by_hand.choose(:switch_to(other))
+    expect at_once.drawing.picture() == by_hand.drawing.picture()
+  }
+}
+
 fn shows(app: App, pattern: Pattern, dots: Set<Dot>, color: Color) -> Bool {
   var tried = copy app.drawing
   tried.switch_to(pattern)

@@ -69,6 +69,23 @@ pub fn Painter.matches(self, picture: Picture) -> Bool {
   grid.dots.all(dot => picture.at(dot) == @at((dot.x, dot.y)))
 }
 
+// Gives each bare one of these shapes the color that the fewest of them have by then.
+pub fn Painter.color_rest(edit self, spots: [Dot]) {
+  for spot in spots {
+    if @at((spot.x, spot.y)) != :wash(:paper) { continue }
+    var best = Color.paper, fewest = spots.size + 1
+    for color in [Color.gold, :rose, :sky, :leaf, :violet, :apricot, :teal, :poppy] {
+      shapes = spots.count(other => @at((other.x, other.y)) == :wash(color))
+      if shapes < fewest {
+        best = color
+        fewest = shapes
+      }
+    }
+
+    @fill(spot, best)
+  }
+}
+
 // The dots of the sheet that can be reached from this one without a line or a jump to a twin.
 pub fn Painter.shape_on_sheet(self, spot: Dot) -> Set<Dot> {
   var waiting: List<Place> = [(spot.x, spot.y)], found = Set<Dot>()

@@ -636,6 +636,13 @@ test "a gold triangle stays gold in other patterns, and the background stays bar
   expect desk.state.drawing.picture() == flower
 }
 
+test "Color the rest colors the triangle that was drawn, as other patterns show" {
+  (keys, inside) = each(("6 6 2 2 7 7", Dot { x: 6, y: 2 }), ("4 4 8 8 3 3", Dot { x: -6, y: -2 }))
+  var desk = after_slowly("{keys} c a")
+  desk.switch_to(:butterfly)
+  expect desk.dots_of(:gold).size == 42 and desk.dots_of(:gold).has(inside)
+}
+
 test "a triangle keeps its color in whichever of its places it was drawn" {
   (keys, inside) = each(
     ("6 6 8 8 1 1", Dot { x: 6, y: -2 }),
