@@ -2,7 +2,9 @@
 import io
 import tasks
 import extra/tui
-import server/scenarios { HostProcess, becomes_true, main_host, read_file_bytes, start_command }
+import server/scenarios {
+  HostProcess, becomes_true, main_host, read_file, read_file_bytes, start_command,
+}
 import ./grid
 import ./main
 import ./picture { Paint }
@@ -64,9 +66,19 @@ pub fn titles(table: HostProcess) -> List<Text> {
 }
 
 // How many dots of the sheet the screen shows in this shade.
-pub fn dots_shown(table: HostProcess, shade: u8) -> Int {
+pub fn dots_shown(table: HostProcess, shade: u8) -> Int { dots_in(frame(table), shade) }
+
+// The same for the folder's first card.
+pub fn dots_on_card(shade: u8) -> Int {
+  var pane = tui.Pane.new(80, 24, 0)
+  text = read_file("cards/card-001.txt") else panic("there's no card")
+  _ = pane.push(text.replace("\n", "\r\n"))
+  dots_in(pane.frame(0), shade)
+}
+
+fn dots_in(shown: tui.Frame, shade: u8) -> Int {
   var dots = 0
-  for runs in frame(table).runs() {
+  for runs in shown.runs() {
     for run in runs {
       for glyph in run.text.chars {
         top = if glyph is '█' | '▀' { run.style.color } else { run.style.background }
