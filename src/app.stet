@@ -148,6 +148,17 @@ pub fn App.choose(edit self, choice: Choice) {
     )
   }
 
+  // Color the rest colors every bare dot and no other, with one mark. If none is bare, it adds
+  // none.
+  claim if choice is :color_rest {
+    drawing.is_rest_colored((old @drawing).picture(), @drawing.picture())
+      and if drawing.has_bare_dot((old @drawing).picture()) {
+        drawing.adds_fills(old @drawing, @drawing)
+      } else {
+        @drawing == old @drawing
+      }
+  }
+
   // A hop goes from each shape to the next one's spot, and from the last to the first.
   spec sheet = (old @drawing).picture()
   claim if choice is :hop and (old self).spot() is some(from) {

@@ -21,9 +21,10 @@ spec fn is_redo(before: Drawing, after: Drawing) -> Bool {
   adds_mark(before, after, mark) and before.undone == after.undone + [mark]
 }
 
-// Whatever a slip onto a stroke or a color did, one undo puts the picture and the pen back.
+// Whatever a slip onto a stroke, a color or Color the rest did, one undo puts the picture and the
+// pen back.
 pub fn undo_takes_back_a_slip(start: App, slip: Choice) -> Bool {
-  require slip is :stroke(_) | :paint(_)
+  require slip is :stroke(_) | :paint(_) | :color_rest
   claim result
 
   var state = copy start

@@ -41,3 +41,43 @@ proof fn spot_colors_the_twin(drawing: Drawing, twin: [Dot], spot: Dot, color: C
     }
   }
 }
+
+pub spec fn adds_fills(before: Drawing, after: Drawing) -> Bool {
+  after.marks.last() is :fills(fills)
+    and after.marks == before.marks + [:fills(fills)]
+    and after.pattern == before.pattern
+}
+
+pub spec fn has_bare_dot(sheet: Picture) -> Bool {
+  any dot: Dot { sheet.at(dot) == :wash(:paper) }
+}
+
+// Whether every dot that was bare has a color, and every other is as it was.
+pub spec fn is_rest_colored(before: Picture, after: Picture) -> Bool {
+  every dot: Dot { is_colored_if_bare(before.at(dot), after.at(dot)) }
+}
+
+spec fn is_colored_if_bare(before: Paint, after: Paint) -> Bool {
+  if before == :wash(:paper) { after is :wash(color) and color != :paper } else { after == before }
+}
+
+// Fills that are in every bare shape and in no other color just the rest.
+proof fn fills_color_the_rest(sheet: Picture, fills: [Fill]) {
+  require sheet.is_even()
+  require every fill in fills {
+    sheet.at(fill.spot) == :wash(:paper) and fill.color != :paper
+  }
+
+  require sheet.covers_bare_shapes(fills)
+  claim every dot: Dot {
+    is_colored_if_bare(sheet.at(dot), sheet.paint_after(fills, dot))
+  }
+
+  prove every fill in fills {
+    every dot: Dot {
+      if sheet.are_joined(fill.spot, dot) { sheet.at(dot) == :wash(:paper) }
+    }
+  } by {
+    picture.a_shape_is_one_color(sheet, fill.spot)
+  }
+}

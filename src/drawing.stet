@@ -45,6 +45,7 @@ pub spec fn paint_after(sheet: Picture, mark: Mark, dot: Dot) -> Paint {
   match mark {
     :line(stroke) if picture.passes_twin(sheet.pattern, stroke, dot) => :ink
     :fill(spot, color) if sheet.are_joined(spot, dot) => :wash(color)
+    :fills(fills) => sheet.paint_after(fills, dot)
     else => sheet.at(dot)
   }
 }
@@ -153,12 +154,27 @@ pub fn Drawing.color(edit self, chosen: Dot, color: Color) {
 // Colors every bare shape with one mark, from a spot in the painter's own twin of each. Returns
 // false if none is bare.
 pub fn Drawing.color_rest(edit self) -> Bool {
+  claim result == has_bare_dot((old self).picture())
+  claim if result { adds_fills(old self, self) } else { self == old self }
+  claim is_rest_colored((old self).picture(), @picture())
+
   sheet = @picture()
   own_strokes = @own_strokes()
-  fills = sheet.fills_for_rest().map(fill => {
+  planned = sheet.fills_for_rest()
+  fills = planned.map(fill => {
     Fill { ..fill, spot: sheet.spot_in(sheet.own_twin(fill.spot, own_strokes), fill.spot) }
   })
 
+  prove every i, fill in fills {
+    sheet.at(fill.spot) == :wash(:paper) and every dot: Dot {
+      sheet.are_joined(fill.spot, dot) == sheet.are_joined(planned[i].spot, dot)
+    }
+  } by {
+    picture.a_shape_is_one_color(sheet, planned[i].spot)
+    picture.same_shape(sheet, planned[i].spot, fill.spot)
+  }
+
+  proof fills_color_the_rest(sheet, fills)
   if fills.is_empty() { return false }
   @add(:fills(fills))
   true

@@ -76,18 +76,47 @@ pub fn Picture.fill(edit self, spot: Dot, color: Color) {
 
 // Makes the fills in order, so a later one covers an earlier one that's in the same shape.
 pub fn Picture.fill_each(edit self, fills: [Fill]) {
-  for fill in fills { @fill(fill.spot, fill.color) }
+  claim @pattern == old @pattern
+  claim every dot: Dot { (@at(dot) is :ink) == ((old self).at(dot) is :ink) }
+  claim every dot: Dot { @at(dot) == (old self).paint_after(fills, dot) }
+  claim if (old self).is_even() { @is_even() }
+
+  for done, fill in fills {
+    invariant @pattern == old @pattern
+    invariant every dot: Dot { (@at(dot) is :ink) == ((old self).at(dot) is :ink) }
+    invariant every dot: Dot { @at(dot) == (old self).paint_after(fills[..done], dot) }
+    invariant if (old self).is_even() { @is_even() }
+
+    proof lines_make_the_shapes(old self, self)
+    @fill(fill.spot, fill.color)
+  }
 }
 
 // Returns a color for each bare shape, from the center outward.
 pub fn Picture.fills_for_rest(self) -> List<Fill> {
+  claim every fill in result { @at(fill.spot) == :wash(:paper) and fill.color != :paper }
+  claim if @is_even() { @covers_bare_shapes(result) }
+
   spots = @spots()
   var paints = spots.map(spot => @at(spot)), fills = List<Fill>()
   for i, spot in spots {
+    invariant every fill in fills { @at(fill.spot) == :wash(:paper) and fill.color != :paper }
+    invariant every done in spots[..i] {
+      @at(done) != :wash(:paper) or any fill in fills { fill.spot == done }
+    }
+
     if @at(spot) != :wash(:paper) { continue }
     color = rarest_color(paints)
     paints[i] = :wash(color)
     fills.push(Fill { spot, color })
+  }
+
+  prove every spot in spots {
+    every dot: Dot {
+      if @is_even() and @are_joined(spot, dot) { @at(dot) == @at(spot) }
+    }
+  } by {
+    if @is_even() { a_shape_is_one_color(self, spot) }
   }
 
   fills
@@ -97,6 +126,8 @@ pub fn Picture.fills_for_rest(self) -> List<Fill> {
 const colors_for_rest: [Color; 8] = [:gold, :rose, :sky, :leaf, :violet, :apricot, :teal, :poppy]
 
 fn rarest_color(paints: [Paint]) -> Color {
+  claim result != :paper
+
   colors_for_rest.min_by(color => paints.count(paint => paint == :wash(color)))
     else panic("there are colors")
 }

@@ -393,3 +393,55 @@ proof fn joined_to_first(picture: Picture, piece: [Dot], i: Int) {
     joined_one_further(picture, piece[0], piece[j], piece[i])
   }
 }
+
+// Colors make no difference to where the shapes are.
+pub proof fn lines_make_the_shapes(a: Picture, b: Picture) {
+  require have_same_lines(a, b)
+  claim every from: Dot {
+    every to: Dot { a.are_joined(from, to) == b.are_joined(from, to) }
+  } by {
+    prove every way: Way { a.leads(from, to, way.moves) == b.leads(from, to, way.moves) } by {
+      same_ways(a, b, from, to, way.moves)
+    }
+  }
+}
+
+pub spec fn have_same_lines(a: Picture, b: Picture) -> Bool {
+  a.pattern == b.pattern and every dot: Dot { (a.at(dot) is :ink) == (b.at(dot) is :ink) }
+}
+
+proof fn same_ways(a: Picture, b: Picture, from: Dot, to: Dot, moves: Int) {
+  require have_same_lines(a, b)
+  claim a.leads(from, to, moves) == b.leads(from, to, moves)
+  decreases moves
+
+  if moves > 0 {
+    prove every last: Dot {
+      a.leads(from, last, moves - 1) == b.leads(from, last, moves - 1)
+        and a.is_move(last, to) == b.is_move(last, to)
+    } by {
+      same_ways(a, b, from, last, moves - 1)
+      moves_by_homes(a, last, to)
+      moves_by_homes(b, last, to)
+    }
+  }
+}
+
+// A dot has the color of the last fill that's in its shape, if there is one.
+pub spec fn Picture.paint_after(self, fills: [Fill], dot: Dot) -> Paint {
+  claim if every fill in fills { not @are_joined(fill.spot, dot) } {
+    result == @at(dot)
+  } else {
+    any fill in fills { @are_joined(fill.spot, dot) and result == :wash(fill.color) }
+  }
+
+  last = fills.last() else return @at(dot)
+  if @are_joined(last.spot, dot) { return :wash(last.color) }
+  @paint_after(fills[..fills.size - 1], dot)
+}
+
+pub spec fn Picture.covers_bare_shapes(self, fills: [Fill]) -> Bool {
+  every dot: Dot {
+    @at(dot) != :wash(:paper) or any fill in fills { @are_joined(fill.spot, dot) }
+  }
+}
