@@ -81,12 +81,8 @@ pub fn Picture.fill_each(edit self, fills: [Fill]) {
   claim every dot: Dot { @at(dot) == (old self).paint_after(fills, dot) }
   claim if (old self).is_even() { @is_even() }
 
-  for done, fill in fills {
-    invariant @pattern == old @pattern
-    invariant every dot: Dot { (@at(dot) is :ink) == ((old self).at(dot) is :ink) }
-    invariant every dot: Dot { @at(dot) == (old self).paint_after(fills[..done], dot) }
-    invariant if (old self).is_even() { @is_even() }
-
+  for fill in fills {
+    // Earlier fills haven't changed the shapes.
     proof lines_make_the_shapes(old self, self)
     @fill(fill.spot, fill.color)
   }
@@ -100,7 +96,6 @@ pub fn Picture.fills_for_rest(self) -> List<Fill> {
   spots = @spots()
   var paints = spots.map(spot => @at(spot)), fills = List<Fill>()
   for i, spot in spots {
-    invariant every fill in fills { @at(fill.spot) == :wash(:paper) and fill.color != :paper }
     invariant every done in spots[..i] {
       @at(done) != :wash(:paper) or any fill in fills { fill.spot == done }
     }

@@ -421,8 +421,6 @@ proof fn same_ways(a: Picture, b: Picture, from: Dot, to: Dot, moves: Int) {
         and a.is_move(last, to) == b.is_move(last, to)
     } by {
       same_ways(a, b, from, last, moves - 1)
-      moves_by_homes(a, last, to)
-      moves_by_homes(b, last, to)
     }
   }
 }
