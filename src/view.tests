@@ -183,6 +183,24 @@ test "a held undo takes back one stroke" {
   expect desk.state.drawing == after_typing("639").state.drawing
 }
 
+test "a held undo takes back one color, on a keyboard that repeats slowly" {
+  (key, rate) = (each("u", " ", "\r"), each(2, 3, 4))
+  var desk = after_slowly("6 e 3 9 e 3 e 2 e 1 c 4 n 1 n 7 d")
+  desk.type_keys(key)
+  if key != "u" { desk.pick("Undo", key) }  // The first press only started the light.
+  desk.repeat(key, [(500, false)] + List.filled(10 * rate, (1000 / rate, false)))
+  expect desk.ink() == 233
+  expect [Color.gold, :rose, :paper].map(color => desk.dots_of(color).size) == [452, 452, 544]
+}
+
+test "steady quick tapping makes one stroke, and a press after a rest makes another" {
+  var desk = after_typing("6")
+  desk.repeat("6", List.filled(3, (500, false)))
+  expect desk.state.drawing.marks.size == 1 and desk.ink() == 17
+  desk.type_slowly("6")
+  expect desk.ink() == 33
+}
+
 test "a held l lifts the pen once, even if Shift is brushed" {
   var desk = Table.new()
   desk.hold("l")
@@ -613,6 +631,11 @@ fn Table.switch_to(edit self, pattern: Pattern) { @state.choose(:switch_to(patte
 fn Table.dots_of(self, color: Color) -> List<Dot> {
   sheet = @state.drawing.picture()
   grid.dots.filter(dot => sheet.at(dot) == :wash(color))
+}
+
+fn Table.ink(self) -> Int {
+  sheet = @state.drawing.picture()
+  grid.dots.count(dot => sheet.at(dot) is :ink)
 }
 
 test "a gold triangle stays gold in other patterns, and the background stays bare" {
