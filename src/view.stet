@@ -185,11 +185,11 @@ table steering(key: Key) -> Direction? {
   else       => none
 }
 
-// Once any key has picked a choice, its repeats pick nothing, for as long as it's held. A keyboard
-// starts to repeat within 0.75 s, and then leaves less than 0.25 s between repeats.
+// Once any key has picked a choice, its repeats pick nothing, for as long as it's held, on any
+// keyboard that leaves less than 0.75 s before each repeat.
 pub fn a_held_key_picks_once(start: App, key: Key, times: [Duration]) -> Bool {
-  require times.size >= 2, times[1] - times[0] < 750ms
-  require every i in 2..times.size { times[i] - times[i - 1] < 250ms }
+  require times.size >= 1
+  require every i in 1..times.size { times[i] - times[i - 1] < 750ms }
   claim result
 
   var state = copy start

@@ -495,12 +495,11 @@ test "no run of keys and waits breaks the screen" (steps: [u8; 30]) {
 }
 
 // How long a keyboard waits before it repeats a key, and then between repeats.
-type DelayMs = Int where 0 <= it < 750
-type GapMs = Int where 0 <= it < 250
+type GapMs = Int where 0 <= it < 750
 
 test "any key that's held does just what its first press did" (
   steps: [u8; 8],
-  delay: DelayMs,
+  delay: GapMs,
   gap: GapMs,
   is_too_small: [Bool; 4],
 ) {
