@@ -9,7 +9,7 @@ None.
 3. Coloring a shape colors all of it and all its twins, and never crosses or covers a line.
 4. I can do everything with the single key. Whatever keys a helper pressed before me, I can reach every choice with my one switch, whether it sends Space or Enter. The one exception is a light that was left standing on Save and quit: my press picks it, and nothing is lost.
 5. Nothing has a deadline, not even the cycling light. Waiting never acts, and a choice that I missed comes round again.
-6. A slip costs me nothing: however long I hold a key down, it picks one choice at most, and a stroke or a color can be undone. The limit is a keyboard that waits 0.75 s or more before it starts to repeat, where a held key counts twice.
+6. A slip costs me nothing: however long I hold a key down, it picks one choice at most, and a stroke or a color can be undone. The limit is a keyboard that leaves 0.75 s or more, before its repeats or between them, where a held key counts more than once.
 7. My picture isn't lost when I finish, and no card is ever written over or removed.
 8. A color that I put on a shape stays with my own twin of it, in every pattern where that twin is still a shape, unless a later color lands there.
 9. A piece comes back exactly as I left it, undo and redo included, unless I was told that it wasn't being kept. On a healthy disk, a kill or a power cut loses only the last second, and never leaves half a change.
@@ -34,8 +34,8 @@ None.
 - After Color the rest, the same shape is chosen, and the light and the glow do what they do after any color. If no shape is bare, it makes no mark, leaves the light and the glow as they are, and says `Every shape has a color already.`
 - Undo takes back a stroke, a move of the lifted pen, a color or all of Color the rest, but not a change of pattern. Undoing Color the rest chooses the first shape that it colored. A new mark ends the chance to redo.
 - The light stays 2 s on each choice at first, and 1 s longer after a press. It can be made as slow as you like, but no faster than 1 s.
-- The single key is ignored within 0.75 s of the last press that counted, or 0.25 s of its last repeat, whatever came between. Space and Enter share that timing, and the light waits while either is held.
-- Every other key that picks a choice is ignored within the same times, unless another key came between, even if its first press opened another page. Being ignored changes nothing. Keys that only move the light count every time.
+- The single key counts again only once it has been left alone for 0.75 s, whatever came between, so steady quick tapping counts once. Space and Enter share that timing, and the light waits while either is held.
+- Every other key that picks a choice has to be left alone for the same time, unless another key came between, even if its first press opened another page. Being ignored changes nothing. Keys that only move the light count every time.
 - The time that the table waits for a save, the shelf or a slow terminal's redraw doesn't count as a pause between presses, or toward the light's time on a choice.
 - A letter is the same key with Shift or Caps Lock. An arrow and its digit are different keys, and a key that does nothing still counts as one that came between. A line feed that follows Enter is part of that Enter.
 - A Tab, Up or Down that only brings the light back counts as moving it by hand.

@@ -2,39 +2,31 @@
 // timing is all that there is to go by.
 import extra/tui { Key }
 
-// This is longer than the usual wait before a held key starts to repeat.
+// A key counts again once it has been left alone for this long. Few keyboards leave as much, before
+// their repeats or between them.
 const settling_time = 750ms
 
-// Once it has started, a held key repeats faster than this.
-const repeat_gap = 250ms
-
 // Times are measured from the start of the program, leaving out its saves and redraws.
-pub type Presses { last_counted: Duration? = none, last_heard: Duration? = none }
+pub type Presses { last_heard: Duration? = none }
 
 pub fn Presses.new() -> Presses { Presses {} }
 
 // Notes that the key arrived, and returns whether it's a new press.
 pub fn Presses.counts(edit self, now: Duration) -> Bool {
-  // A press always counts if the key has been left alone for a moment.
-  claim if (old self).is_settled(now) { result }
+  // A press counts just if the key has been left alone for a moment.
+  claim result == (old self).is_settled(now)
 
   is_echo = @is_echo(now)
   @last_heard = now
-  if not is_echo { @last_counted = now }
   not is_echo
 }
 
 pub fn Presses.is_echo(self, now: Duration) -> Bool {
-  (@last_counted is some(counted) and now - counted < settling_time)
-    or (@last_heard is some(heard) and now - heard < repeat_gap)
+  @last_heard is some(heard) and now - heard < settling_time
 }
 
 pub spec fn Presses.is_settled(self, now: Duration) -> Bool {
-  is_long_ago(@last_heard, now) and is_long_ago(@last_counted, now)
-}
-
-spec fn is_long_ago(time: Duration?, now: Duration) -> Bool {
-  if time is some(then) { now - then >= 750ms } else { true }
+  if @last_heard is some(then) { now - then >= 750ms } else { true }
 }
 
 // The key that last picked a choice, until another key comes. The single key isn't kept here, since
@@ -44,7 +36,7 @@ pub type LastPick { pub readonly key: Key? = none, pub readonly presses: Presses
 pub fn LastPick.new() -> LastPick { LastPick {} }
 
 pub fn LastPick.of(key: Key, now: Duration) -> LastPick {
-  LastPick { key, presses: Presses { last_counted: now, last_heard: now } }
+  LastPick { key, presses: Presses { last_heard: now } }
 }
 
 // Notes that a key arrived, and returns whether it's only a repeat of the one that picked.
@@ -67,9 +59,7 @@ test "a key that's held for a minute counts once" {
 }
 
 test "a tremor counts once, and the next press counts" {
-  expect counted([0, 90, 400, 1000]) == [0, 1000]
+  expect counted([0, 90, 400, 1150]) == [0, 1150]
 }
 
-test "steady quick tapping isn't locked out" {
-  expect counted([0, 400, 800, 1200, 1600]) == [0, 800, 1600]
-}
+test "steady quick tapping counts once" { expect counted([0, 400, 800, 1200, 1600]) == [0] }

@@ -217,8 +217,8 @@ test "a key counts again 0.75 s after its last press that counted" {
   expect desk.state.drawing.marks.size == strokes and desk.state.drawing.pen().x == 4 * strokes
 }
 
-test "a key counts again 0.25 s after its last repeat" {
-  (pause, strokes) = each((249ms, 1), (250ms, 2))
+test "a key counts again 0.75 s after its last repeat" {
+  (pause, strokes) = each((250ms, 1), (749ms, 1), (750ms, 2))
   var desk = after_typing("6")
   desk.wait(700ms)
   desk.type_keys("6")
