@@ -1,5 +1,6 @@
 // These tests run the real main on a fake terminal. Time is simulated, so waiting takes no time.
 import file_details
+import sim
 import sockets { FakeSignals }
 import system { FakeDisk, FakeEnv, FakeLog, FakeStdin, FakeStdout }
 import tasks
@@ -115,6 +116,42 @@ test "a key that's held picks once, whichever redraw lags and for however long" 
   }
 
   expect Fs.files["cards/card-001.txt"] == card_after([direction])
+}
+
+// Work takes no time in a test. But each pick reads the date, so it can be made to take some here.
+type SlowPicks { stall: Duration }
+
+SlowPicks is Clock {
+  forward monotonic, monotonic_micros
+
+  fn now(self) -> Moment {
+    sim.block_core(@stall)
+    Clock.now()
+  }
+}
+
+type GapMs = Int where 30 <= it < 750
+
+test "a key that's held picks once, however long its choice takes to work out" (
+  stall: StallMs,
+  gap: GapMs,
+) {
+  run_as_written()
+  sim.set_max_delay(0ms)  // A key that came 1 ms late could be over the limit.
+  (key, direction) = each(("6", grid.Direction.right), (" ", grid.Direction.up))
+  for press in 0..stall / gap + 3 { Stdin.after(1s + Duration.from_ms(gap * press), key) }
+  Stdin.after(20s, "\x03")
+  with Clock = SlowPicks { stall: Duration.from_ms(stall) } { expect main() == 130 }
+  expect Fs.files["cards/card-001.txt"] == card_after([direction])
+}
+
+test "the light waits while a choice is worked out" {
+  run_as_written()
+  Stdin.after(1s, " ")
+  Stdin.after(8s, " ")  // The first stroke has been showing for 2 s.
+  Stdin.after(20s, "\x03")
+  with Clock = SlowPicks { stall: 5s } { expect main() == 130 }
+  expect Fs.files["cards/card-001.txt"] == card_after([:up, :up])
 }
 
 test "the light waits while a redraw lags" {
