@@ -1,5 +1,5 @@
-// The table's clock, which stops during a save or a redraw. No keys are read then, so on a slow
-// disk or link a held key would seem to have paused, and the light would move on unseen.
+// The table's clock, which stops while the table works, saves or redraws. No keys are read then, so
+// a held key would seem to have paused, and the light would move on unseen.
 import screen_io { ScreenIo }
 import tasks
 

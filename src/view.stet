@@ -17,6 +17,8 @@ import ./shelf
 
 // This runs again after every key or timer, so it changes the state only inside a handler.
 pub fn show(edit state: App, folder: Path) {
+  // No key is read until this returns, however long a picture, a save or the shelf takes.
+  _pause = pauses.pause()
   ui.with_size((columns, rows) => {
     // Nobody should draw on a picture that they can't see.
     has_room = screen.has_room(columns, rows)
@@ -111,7 +113,6 @@ fn carry_out(edit state: App, choice: Choice, folder: Path) {
 
 // Returns false if it failed, and tells the painter why.
 fn save_card(edit state: App, folder: Path) -> Bool {
-  _pause = pauses.pause()
   cards.save_if_new(edit state, folder) catch e {
     state.notice = "Your picture is still here, but it isn't saved: {e.reason}"
     return false
@@ -121,14 +122,12 @@ fn save_card(edit state: App, folder: Path) -> Bool {
 }
 
 fn keep_now(state: App, folder: Path) -> FsError? {
-  _pause = pauses.pause()
   Keeper.note(state, Clock.now())
   keeper.keep_now(folder)
 }
 
 // The table's own piece is kept first, so that it's listed as it is now.
 fn read_shelf(edit state: App, folder: Path) {
-  _pause = pauses.pause()
   _ = keeper.keep_now(folder)
   state.light.offer(shelf.read(folder, Keeper.place()))
 }
