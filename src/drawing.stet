@@ -2,7 +2,7 @@
 //
 // The picture is worked out from those two each time, and never stored. That's why a change of
 // pattern can't damage it.
-part color_proof
+part color_proof, easel
 
 import bytes { Bytes }
 import ./grid { Dot, Stroke }
@@ -60,7 +60,7 @@ proof fn last_mark_goes_on_top(before: Drawing, after: Drawing, mark: Mark) {
     // The two pictures are painted alike, up to the new mark.
     prove every i, earlier in before.marks { after.marks[i] == earlier }
     prove every n in 0..before.marks.size + 1 {
-      Drawing.picture.given(after).after(n).sheet == Drawing.picture.given(before).after(n).sheet
+      Drawing.picture.given(after).after(n).easel == Drawing.picture.given(before).after(n).easel
     }
 
     prove every dot: Dot { now.at(dot) == paint_after(was, mark, dot) }
@@ -217,20 +217,9 @@ pub fn Drawing.picture(self) -> Picture {
   // No shape is ever left partly colored, and its twins match it.
   claim result.is_even()
 
-  var sheet = Picture.blank(@pattern)
-  for mark in @marks {
-    // A line only divides shapes, and a color fills whole ones.
-    invariant sheet.is_even()
-
-    match mark {
-      :line(stroke) => sheet.draw(stroke)
-      :travel(_) => {}
-      :fill(spot, color) => sheet.fill(spot, color)
-      :fills(fills) => sheet.fill_each(fills)
-    }
-  }
-
-  sheet
+  var easel = Easel { sheet: Picture.blank(@pattern) }
+  for mark in @marks { easel.add(mark) }
+  easel.picture()
 }
 
 spec fn is_inked(pattern: Pattern, marks: [Mark], dot: Dot) -> Bool {

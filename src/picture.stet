@@ -53,8 +53,13 @@ pub fn Picture.draw(edit self, stroke: [Dot]) {
   for passed in stroke { @set(passed, :ink) }
 }
 
-// Colors the shape that `spot` is in, and all its twins. A spot on a line isn't in any shape.
-pub fn Picture.fill(edit self, spot: Dot, color: Color) {
+// Colors the shape that `spot` is in, and all its twins, and returns its homes. A spot on a line
+// isn't in any shape.
+fn Picture.fill(edit self, spot: Dot, color: Color) -> List<Dot> {
+  claim every dot: Dot {
+    result.has(@pattern.home(dot)) == (old self).are_joined(spot, dot)
+  }
+
   claim @pattern == old @pattern
   claim every dot: Dot { (@at(dot) is :ink) == ((old self).at(dot) is :ink) }
   claim every dot: Dot {
@@ -72,19 +77,53 @@ pub fn Picture.fill(edit self, spot: Dot, color: Color) {
 
     @paints[home.index()] = :wash(color)
   }
+
+  homes
 }
 
-// Makes the fills in order, so a later one covers an earlier one that's in the same shape.
+// Gives each shape the color of the last fill that's in it. It's searched only for that one.
 pub fn Picture.fill_each(edit self, fills: [Fill]) {
   claim @pattern == old @pattern
   claim every dot: Dot { (@at(dot) is :ink) == ((old self).at(dot) is :ink) }
   claim every dot: Dot { @at(dot) == (old self).paint_after(fills, dot) }
   claim if (old self).is_even() { @is_even() }
 
-  for fill in fills {
-    // Earlier fills haven't changed the shapes.
+  var is_done = [false; grid.dot_count]
+  for left, fill in reverse fills {
+    invariant have_same_lines(old self, self) and if (old self).is_even() { @is_even() }
+
+    // Whole shapes are done, and those have their last color. The rest are as they were.
+    invariant every a: Dot {
+      every b: Dot {
+        if (old self).are_joined(a, b) {
+          is_done[@pattern.home(a).index()] == is_done[@pattern.home(b).index()]
+        }
+      }
+    }
+
+    invariant every dot: Dot {
+      last = (old self).paint_after(fills, dot)
+      if is_done[@pattern.home(dot).index()] {
+        @at(dot) == last
+      } else {
+        @at(dot) == (old self).at(dot) and last == (old self).paint_after(fills[..left], dot)
+      }
+    }
+
+    if is_done[@pattern.home(fill.spot).index()] { continue }
+
+    // Later fills haven't changed the shapes.
     proof lines_make_the_shapes(old self, self)
-    @fill(fill.spot, fill.color)
+    proof shapes_are_whole(old self, fill.spot)
+    spec was_done = is_done
+    homes = @fill(fill.spot, fill.color)
+    for marked, home in homes {
+      invariant every dot: Dot {
+        is_done[dot.index()] == (was_done[dot.index()] or homes[..marked].has(dot))
+      }
+
+      is_done[home.index()] = true
+    }
   }
 }
 

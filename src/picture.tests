@@ -50,7 +50,7 @@ fn diamond() -> Picture {
 
 test "coloring one shape colors its twins, and doesn't leak through a slanting line" {
   var picture = diamond()
-  picture.fill(Dot { x: 2, y: 1 }, :rose)
+  _ = picture.fill(Dot { x: 2, y: 1 }, :rose)
   expect middle(picture, 4) == """
     ....#....
     ...###...
@@ -66,7 +66,7 @@ test "coloring one shape colors its twins, and doesn't leak through a slanting l
 
 test "a spot on a line colors nothing" {
   var picture = diamond()
-  picture.fill(grid.center, :rose)
+  _ = picture.fill(grid.center, :rose)
   expect picture == diamond()
 }
 
@@ -97,7 +97,7 @@ test "colors land where the plain painter puts them" (
   var picture = Picture.blank(pattern), painter = Painter.new(pattern)
   scribble(edit picture, edit painter, strokes)
   for (spot, color) in fills {
-    picture.fill(spot, color)
+    _ = picture.fill(spot, color)
     painter.fill(spot, color)
   }
 
@@ -115,7 +115,7 @@ test "every shape has exactly one spot, in every pattern" {
 
   for spot in picture.spots() {
     expect picture.at(spot) == :wash(:paper)
-    picture.fill(spot, :teal)
+    _ = picture.fill(spot, :teal)
     painter.fill(spot, :teal)
     expect painter.matches(picture)
   }
@@ -162,8 +162,8 @@ test "bare shapes take the eight colors in turn, from the center outward" {
 
 test "colors that are further out count too, and a large shape counts no more than a small one" {
   var picture = rings()
-  picture.fill(Dot { x: 3, y: 0 }, :gold)
-  picture.fill(Dot { x: 19, y: 0 }, :rose)
+  _ = picture.fill(Dot { x: 3, y: 0 }, :gold)
+  _ = picture.fill(Dot { x: 19, y: 0 }, :rose)
   picture.fill_each(picture.fills_for_rest())
   expect ring_paints(picture)
     == washes([:sky, :gold, :leaf, :violet, :apricot, :teal, :poppy, :gold, :rose, :rose])
@@ -171,7 +171,7 @@ test "colors that are further out count too, and a large shape counts no more th
 
 test "a color that many shapes have is passed over for as long as others are rarer" {
   var picture = rings()
-  for x in [1, 3] { picture.fill(Dot { x, y: 0 }, :gold) }
+  for x in [1, 3] { _ = picture.fill(Dot { x, y: 0 }, :gold) }
   picture.fill_each(picture.fills_for_rest())
   expect ring_paints(picture)
     == washes([:gold, :gold, :rose, :sky, :leaf, :violet, :apricot, :teal, :poppy, :rose])

@@ -259,6 +259,18 @@ pub proof fn same_shape(picture: Picture, a: Dot, b: Dot) {
   }
 }
 
+proof fn shapes_are_whole(picture: Picture, spot: Dot) {
+  claim every a: Dot {
+    every b: Dot {
+      if picture.are_joined(a, b) { picture.are_joined(spot, a) == picture.are_joined(spot, b) }
+    }
+  } by {
+    joined_both_ways(picture, a, b)
+    joined_through(picture, spot, a, b)
+    joined_through(picture, spot, b, a)
+  }
+}
+
 proof fn new_shape_is_apart(picture: Picture, shapes: [List<Dot>], new: [Dot], home: Dot) {
   require picture.is_shape(new), new.has(home)
   require every homes in shapes { picture.is_shape(homes) and not homes.has(home) }

@@ -1,6 +1,6 @@
 #!/usr/bin/env python3
 # Makes more marks than a painter would, and checks that the built program keeps up and saves a
-# symmetrical card. The picture is redrawn from all its marks at each key, so it slows as they add up.
+# symmetrical card. The picture is worked out from all its marks at each key.
 import fcntl, os, pty, re, select, struct, sys, termios, time
 
 colorings = int(sys.argv[1]) if len(sys.argv) > 1 else 100
