@@ -364,7 +364,11 @@ pub fn App.spot(self) -> Dot? {
     every dot: Dot { @drawing.picture().at(dot) is :ink }
   }
 
-  sheet = @drawing.picture()
+  @spot_on(@drawing.picture())
+}
+
+// The same, for a caller that has the picture already.
+pub fn App.spot_on(self, sheet: Picture) -> Dot? {
   if sheet.at(@chosen) is :ink { sheet.spots().first() } else { @chosen }
 }
 

@@ -91,7 +91,7 @@ fn accents(state: App, sheet: Picture) -> Accents {
 
 // The chosen shape and its twins try on the color that's lit, or else glow in a checked pattern.
 fn mark_shape(edit shown: Accents, state: App, sheet: Picture) {
-  homes = Set.of(sheet.shape_at(state.spot() else return))
+  homes = Set.of(sheet.shape_at(state.spot_on(sheet) else return))
   for dot in grid.dots {
     if not homes.has(sheet.pattern.home(dot)) { continue }
 

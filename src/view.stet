@@ -22,11 +22,12 @@ pub fn show(edit state: App, folder: Path) {
   ui.with_size((columns, rows) => {
     // Nobody should draw on a picture that they can't see.
     has_room = screen.has_room(columns, rows)
-    handle_keys(edit state, folder, has_room)
+    had_key = handle_keys(edit state, folder, has_room)
     if has_room { run_light(edit state) }
 
+    // A run that had a key is followed by another, and only the last is shown.
     unkept = Keeper.problem()
-    ui.canvas((edit frame) => screen.draw(edit frame, state, unkept))
+    ui.canvas((edit frame) => if not had_key { screen.draw(edit frame, state, unkept) })
   })
 }
 
@@ -50,8 +51,10 @@ fn run_light(edit state: App) {
   }
 }
 
-fn handle_keys(edit state: App, folder: Path, has_room: Bool) {
+// Returns whether it took a key.
+fn handle_keys(edit state: App, folder: Path, has_room: Bool) -> Bool {
   now = ui.elapsed()
+  var had_key = false
   ui.intercept_keys(event => {
     :key(key, mods) = event else return false
 
@@ -73,8 +76,11 @@ fn handle_keys(edit state: App, folder: Path, has_room: Bool) {
       carry_out(edit state, choice, folder)
     }
 
+    had_key = true
     true
   })
+
+  had_key
 }
 
 // Picks nothing, but keeps up with a held key, so that its next repeat isn't taken for a press.
