@@ -10,8 +10,11 @@ import ./main
 import ./picture { Paint }
 import ./piece { Piece }
 
-pub fn play(scene: fn()) {
-  scenarios.run(main.main, autostart: false, settings: ["TERM=xterm-256color", "TZ=UTC"], scene)
+pub fn play(scene: fn()) { play_on(["TERM=xterm-256color"], scene) }
+
+// The same, with these settings for the terminal.
+pub fn play_on(terminal: [Text], scene: fn()) {
+  scenarios.run(main.main, autostart: false, settings: terminal + ["TZ=UTC"], scene)
 }
 
 pub fn start() -> HostProcess {
