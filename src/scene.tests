@@ -72,11 +72,13 @@ pub fn titles(table: HostProcess) -> List<Text> {
 pub fn dots_shown(table: HostProcess, shade: u8) -> Int { dots_in(frame(table), shade) }
 
 // The same for the folder's first card.
-pub fn dots_on_card(shade: u8) -> Int {
+pub fn dots_on_card(shade: u8) -> Int { dots_in(card_frame(), shade) }
+
+pub fn card_frame() -> tui.Frame {
   var pane = tui.Pane.new(80, 24, 0)
   text = read_file("cards/card-001.txt") else panic("there's no card")
   _ = pane.push(text.replace("\n", "\r\n"))
-  dots_in(pane.frame(0), shade)
+  pane.frame(0)
 }
 
 fn dots_in(shown: tui.Frame, shade: u8) -> Int {

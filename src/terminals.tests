@@ -1,6 +1,9 @@
 // The real main, on terminals of different kinds.
+import extra/tui
 import server/scenarios
 import ./art
+import ./choices
+import ./picture { Color }
 import ./scene { dots_on_card, dots_shown, finish, play_on, start, type_keys }
 
 test "Gold shows on a terminal that doesn't say that it has 256 colors" with scenarios {
@@ -11,5 +14,43 @@ test "Gold shows on a terminal that doesn't say that it has 256 colors" with sce
     expect dots_shown(table, art.shade(:gold)) == 168
     finish(table)
     expect dots_on_card(art.shade(:gold)) == 168
+  })
+}
+
+table Term | setting: Str {
+  unset    | ""
+  dumb     | "TERM=dumb"
+  vt100    | "TERM=vt100"
+  linux    | "TERM=linux"
+  screen   | "TERM=screen"
+  xterm    | "TERM=xterm"
+  full     | "TERM=xterm-256color"
+  direct   | "TERM=xterm-direct"
+}
+
+// The styles of the picture's cells, row by row, with `left` columns before them.
+fn styles(shown: tui.Frame, left: Size) -> List<List<tui.Style>> {
+  shown.runs()[..23].map(runs => {
+    cells = runs.flat_map(run => List.filled(run.text.char_count(), run.style))
+    copy cells[left..left + art.side]
+  })
+}
+
+test "whatever the terminal's settings say, each color on the screen is the one on the card" (
+  term: Term,
+  has_colorterm: Bool,
+  has_no_color: Bool,
+  colors: [Color; 2],
+) with scenarios {
+  var settings: List<Text> = if term is :unset { [] } else { [term.setting] }
+  if has_colorterm { settings.push("COLORTERM=truecolor") }
+  if has_no_color { settings.push("NO_COLOR=1") }
+  keys = colors.map(color => "{choices.shortcut(:paint(color)) else panic("it has a key")}")
+  play_on(settings, () => {
+    table = start()
+    type_keys(table, "6 6 2 2 7 7 c {keys.join(" n ")} m")
+    shown = scene.frame(table)
+    finish(table)
+    expect styles(shown, 1) == styles(scene.card_frame(), 0)
   })
 }
