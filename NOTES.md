@@ -17,6 +17,7 @@ None.
 11. I can reach every piece with the single key, with no deadline.
 12. Color the rest leaves no bare shape in the picture that I see, and changes no dot there that had ink or a color.
 13. One Undo takes all of Color the rest back.
+14. A color is the same on the screen as on my card. The limit is a terminal that really has fewer than 256 colors.
 
 ## Other rules
 - The sheet is 41 dots square, and borders and wallpapers repeat every 16 dots.

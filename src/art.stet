@@ -1,5 +1,6 @@
 // Turns a picture into colored text, for the screen and for cards. Each character holds two pixels,
 // one above the other, which makes them about square.
+import colors { ColorSupport }
 import extra/tui { Run, Style }
 import ./grid { Dot }
 import ./picture { Color, Picture }
@@ -14,6 +15,8 @@ pub const side = 2 * frame_radius + 1
 // Shades are numbers in the 256-color palette, which nearly every terminal shows alike. A line is
 // drawn with block characters and a wash with the background, so the lines survive without color.
 pub type Pixel = line(u8) | wash(u8)
+
+pub const palette = ColorSupport.ansi256
 
 const ink = Pixel.line(60)
 const frame = Pixel.line(137)
@@ -87,5 +90,5 @@ fn Pixel.color(self) -> tui.Color {
 
 // Returns the framed picture as text with color codes, which `cat` shows on a terminal.
 pub fn card(picture: Picture) -> Text {
-  rows(picture, Map(), 1).map(runs => tui.format_runs(runs, :true_color) + "\n").join("")
+  rows(picture, Map(), 1).map(runs => tui.format_runs(runs, palette) + "\n").join("")
 }

@@ -50,7 +50,8 @@ const time_to_stop = 1m
 // Takes over the terminal, runs the view until it ends, and then puts the terminal back.
 // Returns the exit code, and the signal that stopped it, if one did.
 fn run_on_screen(edit state: App, folder: Path) -> (u8, SignalKind?) {
-  options = ui.Options { uses_mouse: false, redraw_on: keeper.news }
+  // A terminal's settings don't tell what it can show, so the screen always has the card's colors.
+  options = ui.Options { uses_mouse: false, palette: art.palette, redraw_on: keeper.news }
   (ending, received) = with Pauses = pauses.Stopwatch.new() {
     tasks.cancel_when(
       () => terminal.full_screen(time_to_stop, screen => with ScreenIo = screen.io() {
