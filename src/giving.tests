@@ -1,4 +1,4 @@
-// Which cards the real main makes for reopened pieces, when cards may have been given away.
+// Which cards the real main makes and names, when cards may have been given away.
 import file_details
 import server/scenarios { main_host, read_file, remove_file, write_file }
 import ./scene { bottom_line, card_count, finish, kill, pieces, play, start, type_keys, visit }
@@ -85,5 +85,52 @@ test "a piece that's kept isn't reported just because its card can't be noted" w
     type_keys(table, "s")
     expect bottom_line(table) == "Your card is saved as card-001.txt."
     finish(table)
+  })
+}
+
+test "a new piece's card that's given away is made again, and only once" with scenarios {
+  play(() => {
+    table = start()
+    type_keys(table, "6 s")
+    remove_file(first_card)
+    type_keys(table, "s")
+    expect bottom_line(table) == "Your card is saved as card-001.txt."
+    expect card_count() == 1 and scene.dots_on_card(60) == 17
+    finish(table)
+    expect card_count() == 1
+  })
+}
+
+test "a new piece whose card's name was taken by another table gets the next" with scenarios {
+  play(() => {
+    table = start()
+    type_keys(table, "6 s")
+    upright = read_file(first_card)
+    remove_file(first_card)
+    visit("n 9")
+    slanting = read_file(first_card)
+    finish(table)
+    expect table.terminal_output().contains("Saved as cards/card-002.txt")
+    expect read_file("cards/card-002.txt") == upright and read_file(first_card) == slanting
+  })
+}
+
+test "a table that closes on a blank sheet shows its last card, unless that's gone" with scenarios {
+  (keys, is_given) = (each("6 f n", "6 s u"), each(true, false))
+  play(() => {
+    table = start()
+    type_keys(table, keys)
+    if is_given { remove_file(first_card) }
+    finish(table)
+    expect table.terminal_output().contains("Saved as cards/card-001.txt") == not is_given
+    expect card_count() == if is_given { 0 } else { 1 }
+  })
+}
+
+test "a picture that looks the same in another pattern makes no second card" with scenarios {
+  play(() => {
+    visit("6 s p \t \r \t \r")
+    expect pieces() is [kept] and kept.drawing.pattern is :pinwheel
+    expect card_count() == 1
   })
 }
