@@ -32,6 +32,9 @@ pub fn save_if_new(edit state: App, folder: Path) {
       and path == card_path(folder, name)
   }
 
+  // That was in this very call, since a card from any earlier one may have been given away.
+  claim if state.is_on_last_card() { App.note_saved called or App.note_found called }
+
   claim if succeeds { state.has_nothing_to_lose() }
   claim state.differs_only_in_card(old state)
   claim if fails {

@@ -1,6 +1,8 @@
 // Which cards the real main makes and names, when cards may have been given away.
 import file_details
 import server/scenarios { main_host, read_file, remove_file, write_file }
+import ./art
+import ./picture { Picture }
 import ./scene { bottom_line, card_count, finish, kill, pieces, play, start, type_keys, visit }
 
 const first_card = "cards/card-001.txt"
@@ -132,5 +134,52 @@ test "a picture that looks the same in another pattern makes no second card" wit
     visit("6 s p \t \r \t \r")
     expect pieces() is [kept] and kept.drawing.pattern is :pinwheel
     expect card_count() == 1
+  })
+}
+
+// Besides the painter's own steps, the first or second card may be given away or written over.
+type Step = draw | undo | save | start_afresh | reopen | give_away(Bool) | write_over(Bool)
+
+fn card_name(is_first: Bool) -> Text { "cards/card-00{if is_first { 1 } else { 2 }}.txt" }
+
+fn name_after(words: Str, text: Str) -> Text? { copy (try text.cut_text(words).1).first_bytes(12) }
+
+test "whatever becomes of the cards, one that's called mine holds my picture" (steps: [Step; 6])
+    with scenarios {
+  set_time_limit(120s)
+  play(() => {
+    table = start()
+    type_keys(table, "m")  // The pen isn't shown on the menu.
+    blank = scene.picture_shown(table)
+    type_keys(table, "d 6 s d m")
+    for step in steps {
+      before = scene.picture_shown(table)
+      match step {
+        :draw => type_keys(table, "d 9")
+        :undo => type_keys(table, "d u")
+        :save => type_keys(table, "s")
+        :start_afresh => type_keys(table, "f n")
+        :reopen => type_keys(table, "g 2")
+        :give_away(is_first) => remove_file(card_name(is_first))
+        :write_over(is_first) => write_file(card_name(is_first), art.card(Picture.blank(:flower)))
+      }
+
+      named = name_after("Your card is saved as ", bottom_line(table))
+      if named is some(name) { expect scene.picture_on(name) == before }
+      if step is :save | :start_afresh { expect (named is none) == (before == blank) }
+      type_keys(table, "d m")  // This clears the bottom line.
+    }
+
+    last = scene.picture_shown(table)
+    finish(table)
+    output = table.terminal_output().replace("\r\n", "\n")
+    named = name_after("Saved as cards/", output)
+    if last != blank {
+      expect named is some(name) and scene.picture_on(name) == last
+    }
+
+    if named is some(name) {
+      expect read_file("cards/{name}") is some(card) and output.contains("{card}Saved as")
+    }
   })
 }

@@ -5,6 +5,7 @@ import extra/tui
 import server/scenarios {
   HostProcess, becomes_true, main_host, read_file, read_file_bytes, start_command,
 }
+import ./art
 import ./grid
 import ./main
 import ./picture { Paint }
@@ -72,11 +73,25 @@ pub fn titles(table: HostProcess) -> List<Text> {
 pub fn dots_shown(table: HostProcess, shade: u8) -> Int { dots_in(frame(table), shade) }
 
 // The same for the folder's first card.
-pub fn dots_on_card(shade: u8) -> Int { dots_in(card_frame(), shade) }
+pub fn dots_on_card(shade: u8) -> Int { dots_in(card_frame("card-001.txt"), shade) }
 
-pub fn card_frame() -> tui.Frame {
+// Each character of the framed picture, with its colors.
+pub type Cells = List<(Char, tui.Style)>
+
+pub fn picture_shown(table: HostProcess) -> Cells { picture_in(frame(table), 1) }
+
+pub fn picture_on(card: Str) -> Cells { picture_in(card_frame(card), 0) }
+
+fn picture_in(shown: tui.Frame, left: Size) -> Cells {
+  shown.runs()[..23].flat_map(runs => {
+    row = runs.flat_map(run => run.text.char_list().map(glyph => (glyph, run.style)))
+    copy row[left..left + art.side]
+  })
+}
+
+fn card_frame(name: Str) -> tui.Frame {
   var pane = tui.Pane.new(80, 24, 0)
-  text = read_file("cards/card-001.txt") else panic("there's no card")
+  text = read_file("cards/{name}") else panic("there's no {name}")
   _ = pane.push(text.replace("\n", "\r\n"))
   pane.frame(0)
 }

@@ -1,5 +1,4 @@
 // The real main, on terminals of different kinds.
-import extra/tui
 import server/scenarios
 import ./art
 import ./choices
@@ -28,14 +27,6 @@ table Term | setting: Str {
   direct   | "TERM=xterm-direct"
 }
 
-// The styles of the picture's cells, row by row, with `left` columns before them.
-fn styles(shown: tui.Frame, left: Size) -> List<List<tui.Style>> {
-  shown.runs()[..23].map(runs => {
-    cells = runs.flat_map(run => List.filled(run.text.char_count(), run.style))
-    copy cells[left..left + art.side]
-  })
-}
-
 test "whatever the terminal's settings say, each color on the screen is the one on the card" (
   term: Term,
   has_colorterm: Bool,
@@ -49,8 +40,8 @@ test "whatever the terminal's settings say, each color on the screen is the one 
   play_on(settings, () => {
     table = start()
     type_keys(table, "6 6 2 2 7 7 c {keys.join(" n ")} m")
-    shown = scene.frame(table)
+    shown = scene.picture_shown(table)
     finish(table)
-    expect styles(shown, 1) == styles(scene.card_frame(), 0)
+    expect shown == scene.picture_on("card-001.txt")
   })
 }

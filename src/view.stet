@@ -102,7 +102,7 @@ fn carry_out(edit state: App, choice: Choice, folder: Path) {
     not (old state).is_left_by(choice) or keeper.keep_now returned _
   }
 
-  claim needs_card or cards.save_if_new never called
+  claim needs_card == (cards.save_if_new called)
   claim (ui.quit called) == (choice is :quit)
 
   is_leaving = state.is_left_by(choice)
