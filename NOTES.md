@@ -18,6 +18,7 @@ None.
 12. Color the rest leaves no bare shape in the picture that I see, and changes no dot there that had ink or a color.
 13. One Undo takes all of Color the rest back.
 14. A color is the same on the screen as on my card. The limit is a terminal that really has fewer than 256 colors.
+15. When I'm told that my card is saved, that file holds my picture.
 
 ## Other rules
 - The sheet is 41 dots square, and borders and wallpapers repeat every 16 dots.
@@ -42,8 +43,9 @@ None.
 - A Tab, Up or Down that only brings the light back counts as moving it by hand.
 - A shortcut or a rest puts the light out. The next press only brings it back.
 - A folder is refused at the start if it can't be made or listed, or can't take a blank card, as on a full disk. The trial file loses its name at once, so an empty tmp- file is only left if the program is stopped in that instant or the disk fails to remove it.
-- A card takes the lowest free number in its folder. A blank picture makes no card, and nor does the one that was last saved.
-- A reopened piece looks for its card each time one is due. It makes none if its picture is on its own last card or the table's, and a file of that name still holds just that text.
+- A card takes the lowest free number in its folder. A blank picture makes no card.
+- Every piece, new or reopened, looks for its card each time one is due. It makes none if its picture is on its own last card or the table's, and a file of that name still holds just that text.
+- A table that closes on a blank sheet shows and names the last card that it saved, if that file still holds it. If not, it names none and makes none.
 - If a card can't be saved, starting afresh and opening another piece are refused. At the end, the card is printed instead and the exit code is 1. Ctrl-C exits with 130.
 - Ctrl-C and the signals that ask a program to stop wait for the last card, however long it takes. But after a signal, the screen has only a minute to close.
 - While the window is too small, the light waits and only Ctrl-C, Ctrl-Z and Ctrl-L work. A key that's held through that is still one press.

@@ -50,7 +50,8 @@ pub type App {
   pub readonly waiting_since: Duration = 0s,
   was_just_pressed: Bool = true,
 
-  // The last card that this table saved, and the one that this sheet was last seen to be on.
+  // The last card that this table saved, which may have been given away since, and the one that
+  // this sheet was on when a card was last due. Only the second makes the picture count as saved.
   pub readonly last_card: Card? = none,
   pub readonly seen_card: Card? = none,
 
@@ -236,7 +237,7 @@ pub fn App.unsaved(self) -> Picture? {
   claim result == if @has_nothing_to_lose() { none } else { @drawing.picture() }
 
   sheet = @drawing.picture()
-  if sheet.is_blank() or @card()?.picture == sheet { none } else { sheet }
+  if sheet.is_blank() or @seen_card?.picture == sheet { none } else { sheet }
 }
 
 pub spec fn App.has_nothing_to_lose(self) -> Bool {
@@ -245,7 +246,7 @@ pub spec fn App.has_nothing_to_lose(self) -> Bool {
 }
 
 pub spec fn App.is_on_last_card(self) -> Bool {
-  @card() is some(card) and card.picture == @drawing.picture()
+  @seen_card is some(card) and card.picture == @drawing.picture()
 }
 
 pub spec fn App.differs_only_in_card(self, other: App) -> Bool {
@@ -263,21 +264,15 @@ pub fn App.note_found(edit self, name: Str) {
 
 pub fn App.forget_seen_card(edit self) { @seen_card = none }
 
-// The card that counts as the last. A reopened piece's may have been given away, so it has to be
-// seen.
-fn App.card(self) -> Card? {
-  if @reopened is none { @last_card } else { @seen_card }
-}
-
 // If the picture is on the last card, that's now the piece's last card too.
 pub fn App.note_card_in_piece(edit self) {
-  if @card() is some(card) and card.picture == @drawing.picture() { @card_note = card.note() }
+  if @seen_card is some(card) and card.picture == @drawing.picture() { @card_note = card.note() }
 }
 
 fn App.card_notice(self) -> Text? {
   claim (result is not none) == @is_on_last_card()
 
-  card = try @card()
+  card = try @seen_card
   if card.picture == @drawing.picture() { "Your card is saved as {card.name}." } else { none }
 }
 

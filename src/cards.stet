@@ -1,7 +1,7 @@
 // Saves pictures as cards, which are numbered files in one folder.
 import file_changes
 import io
-import ./app { App }
+import ./app { App, Card }
 import ./art
 import ./picture { Picture }
 import ./piece { CardNote }
@@ -17,7 +17,7 @@ pub fn try_folder(folder: Path) {
   trial.close()
 }
 
-// Saves the picture, unless it's blank or is on the last card.
+// Saves the picture, unless it's blank or its last card is still in the folder.
 pub fn save_if_new(edit state: App, folder: Path) {
   // The picture only counts as saved once a card of it has been written or read, under that name.
   claim before App.note_saved(noted, name) {
@@ -41,27 +41,43 @@ pub fn save_if_new(edit state: App, folder: Path) {
     state.last_card == old state.last_card and not state.has_nothing_to_lose()
   }
 
-  claim if App.note_found called
-      or (old state.reopened is none and (old state).has_nothing_to_lose()) {
+  claim if App.note_found called or state.drawing.picture().is_blank() {
     succeeds and io.save_new never called
   }
 
-  if state.reopened is not none { look_for_card(edit state, folder) }
+  look_for_card(edit state, folder)
   if state.unsaved() is some(sheet) { save(edit state, folder, sheet) }
   state.note_card_in_piece()
 }
 
-// Looks in the folder for a card that a reopened piece's picture is already on.
+// Looks in the folder for a card that the picture is already on.
 fn look_for_card(edit state: App, folder: Path) {
   state.forget_seen_card()
   text = art.card(state.drawing.picture())
   for note in last_cards(state, folder) {
-    if not note.is_of(text) { continue }
-
-    // A card that can't be read is as good as gone.
-    found = io.read(card_path(folder, note.name), text.size) catch _ { continue }
-    if found == text { return state.note_found(note.name) }
+    if note.is_of(text) and has_card(folder, note.name, text) { return state.note_found(note.name) }
   }
+}
+
+// A card that can't be read is as good as gone.
+fn has_card(folder: Path, name: Str, text: Str) -> Bool {
+  found = io.read(card_path(folder, name), text.size) catch _ { return false }
+  found == text
+}
+
+// The card to show at closing, just after `save_if_new`. A blank sheet has none, so then it's the
+// table's last, if that's still in the folder.
+pub fn to_show(state: App, folder: Path) -> Card? {
+  claim if state.seen_card is not none { result == state.seen_card }
+  claim if state.seen_card is none and result is some(card) {
+    last io.read(path, _) returned text
+      and text == art.card(card.picture)
+      and path == card_path(folder, card.name)
+  }
+
+  if state.seen_card is not none { return state.seen_card }
+  card = try state.last_card
+  if has_card(folder, card.name, art.card(card.picture)) { card } else { none }
 }
 
 // The piece's last card, and the table's.

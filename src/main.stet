@@ -130,7 +130,7 @@ fn keep_picture(edit state: App, folder: Path) -> Bool {
     return false
   }
 
-  if (state.seen_card else state.last_card) is some(card) {
+  if cards.to_show(state, folder) is some(card) {
     Console.print("{art.card(card.picture)}Saved as {folder.display()}/{card.name}")
   }
 
