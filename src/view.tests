@@ -248,6 +248,11 @@ test "a held Enter picks once on a terminal that sends CR LF for it" {
   expect desk.state.drawing.marks.size == 1
 }
 
+test "a bare line feed is a press, and one after a carriage return is part of that press" {
+  expect after_typing("\n,\n").ink() == 33
+  expect after_typing("\r\n").ink() == 17
+}
+
 test "a held key picks nothing on the page that it opened" {
   var desk = after_typing("p\t")
   desk.hold("\r")
