@@ -1,6 +1,7 @@
 // A Session runs the view with no terminal.
 import system { FakeDisk, FakeEnv }
 import ./art
+import ./drawing { Drawing }
 import ./grid { Dot }
 import ./picture { Color }
 import ./piece { Record, Version }
@@ -577,6 +578,38 @@ table bytes_of(key: HelperKey) -> Text {
   :up          => up
   :down        => down
   :other(step) => sample_keys[step % sample_keys.size]
+}
+
+// One way for a terminal to send Enter.
+table Ending | bytes: Str {
+  cr         | "\r"
+  lf         | "\n"
+  cr_lf      | "\r\n"
+}
+
+type PauseMs = Int where 0 <= it <= 3500
+
+// Plays the keys, each after its pause, at a table with a folder of its own. Returns the screen,
+// the drawing and the light's timer after each.
+fn outcomes(keys: [(Text, PauseMs, Bool)]) -> List<(Text, Drawing, Duration?)> {
+  with Fs, Disk, FileInfo, FileControl = FakeDisk.new(), Keeper = keeper.Desk.new() {
+    var desk = Table.new()
+    keys.map(((key, pause, is_too_small)) => {
+      desk.repeat(key, [(pause, is_too_small)])
+      (desk.text(), desk.state.drawing, desk.session.next_timeout())
+    })
+  }
+}
+
+test "Enter does the same, with the same timing, however each press of it is sent" (
+  steps: [(HelperKey, Ending, PauseMs, Bool); 10],
+) {
+  usual = steps.map(((key, _, pause, is_too_small)) => (bytes_of(key), pause, is_too_small))
+  other = steps.map(((key, ending, pause, is_too_small)) => {
+    (bytes_of(key).replace("\r", ending.bytes), pause, is_too_small)
+  })
+
+  expect outcomes(other) == outcomes(usual)
 }
 
 // Shelves sheets of 1, 2, 3 and more strokes. The first is the latest.
