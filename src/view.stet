@@ -3,7 +3,7 @@ part reach_proof
 
 import system { FsError }
 import extra/term_ui as ui
-import extra/tui { Key }
+import extra/tui { Key, Mods }
 import ./app { App }
 import ./cards
 import ./choices { Choice, Page }
@@ -56,10 +56,12 @@ fn handle_keys(edit state: App, folder: Path, has_room: Bool) -> Bool {
   now = ui.elapsed()
   var had_key = false
   ui.intercept_keys(event => {
-    :key(key, mods) = event else return false
-
-    // Some terminals send a line feed after each Enter, and that arrives as Ctrl-J.
-    if key is :char('j') and mods is :ctrl and state.last_pick.key == :enter { return true }
+    (key, mods) = match event {
+      // This is a line feed. One that follows a carriage return comes too soon to count again.
+      :key(:char('j'), :ctrl) => (Key.enter, Mods.plain)
+      :key(sent, held) => (sent, held)
+      else => return false
+    }
 
     // With Ctrl or Alt it isn't ours, but it's still another key.
     if mods is not :plain | :shift {
