@@ -53,6 +53,15 @@ test "the light keeps the pace that was asked for" {
   expect main() == 0 and Fs.files["cards/card-001.txt"] == card_after([direction])
 }
 
+test "the line feed that ended the shell's command picks nothing, and keys typed ahead still do" {
+  run_as_written()
+  ahead = each("\n", "\n\n6", "\x1b[C")
+  drawn: List<grid.Direction> = if ahead == "\n" { [:up] } else { [:right, :up] }
+  Stdin.input = copy ahead.bytes
+  Stdin.after(1s, "8fq")
+  expect main() == 0 and Fs.files["cards/card-001.txt"] == card_after(drawn)
+}
+
 test "quitting saves the card, shows it and puts the terminal back" {
   run_as_written()  // If the keys were lost, the program would rightly keep running.
   Env.arguments = ["ward"]
