@@ -39,7 +39,7 @@ None.
 - The single key counts again only once it has been left alone for 0.75 s, whatever came between, so steady quick tapping counts once. Space and Enter share that timing, and the light waits while either is held.
 - Every other key that picks a choice has to be left alone for the same time, unless another key came between, even if its first press opened another page. Being ignored changes nothing. Keys that only move the light count every time.
 - The time that the table takes to work out a choice or a picture, or waits for a save, the shelf or a slow terminal's redraw, doesn't count as a pause between presses, or toward the light's time on a choice.
-- A letter is the same key with Shift or Caps Lock. An arrow and its digit are different keys, and a key that does nothing still counts as one that came between. A line feed, which is also what Ctrl-J sends, is the same key as Enter. So one that follows a carriage return within 0.75 s is part of that press.
+- A letter is the same key with Shift or Caps Lock. An arrow and its digit are different keys, and a key that does nothing still counts as one that came between. A line feed, which is also what Ctrl-J sends, is the same key as Enter. So one that follows a carriage return within 0.75 s is part of that press. Line feeds that are already waiting when the table opens or resumes, with no other key before them, are the end of the shell's command and do nothing.
 - A Tab, Up or Down that only brings the light back counts as moving it by hand.
 - A shortcut or a rest puts the light out. The next press only brings it back.
 - A folder is refused at the start if it can't be made or listed, or can't take a blank card, as on a full disk. The trial file loses its name at once, so an empty tmp- file is only left if the program is stopped in that instant or the disk fails to remove it.

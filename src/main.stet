@@ -16,6 +16,7 @@ import ./cards
 import ./keeper { Keeper }
 import ./pauses { Pauses }
 import ./shelf
+import ./shell { TypedAhead }
 import ./view
 
 // Nothing can replace or remove a card, or remove a piece. The only file that's ever open to write
@@ -50,17 +51,11 @@ const time_to_stop = 1m
 // Takes over the terminal, runs the view until it ends, and then puts the terminal back.
 // Returns the exit code, and the signal that stopped it, if one did.
 fn run_on_screen(edit state: App, folder: Path) -> (u8, SignalKind?) {
-  // A terminal's settings don't tell what it can show, so the screen always has the card's colors.
-  options = ui.Options { uses_mouse: false, palette: art.palette, redraw_on: keeper.news }
-  (ending, received) = with Pauses = pauses.Stopwatch.new() {
+  (ending, received) = with Pauses = pauses.Stopwatch.new(), TypedAhead = shell.Spare.new() {
     tasks.cancel_when(
       () => terminal.full_screen(time_to_stop, screen => with ScreenIo = screen.io() {
-        // allow(unused-provider): the stopwatch has to read the real clock
-        with Clock = pauses.PausingClock {}, ScreenIo = pauses.PausingScreen {} {
-          ui.run(edit state, options, (edit draft, edit provider) => with ui.View = edit provider {
-            view.show(edit draft, folder)
-          })
-        }
+        shell.skip_line_feeds()
+        with ScreenIo = shell.ResumingScreen {} { run_view(edit state, folder) }
       }),
       () => keeper.keep_up(folder),
     )
@@ -69,6 +64,18 @@ fn run_on_screen(edit state: App, folder: Path) -> (u8, SignalKind?) {
   match ending {
     :quit => (0, received)
     :interrupted => (130, received)  // as a shell reports Ctrl-C
+  }
+}
+
+fn run_view(edit state: App, folder: Path) -> ui.Ending {
+  // A terminal's settings don't tell what it can show, so the screen always has the card's colors.
+  options = ui.Options { uses_mouse: false, palette: art.palette, redraw_on: keeper.news }
+
+  // allow(unused-provider): the stopwatch has to read the real clock
+  with Clock = pauses.PausingClock {}, ScreenIo = pauses.PausingScreen {} {
+    ui.run(edit state, options, (edit draft, edit provider) => with ui.View = edit provider {
+      view.show(edit draft, folder)
+    })
   }
 }
 
