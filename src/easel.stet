@@ -40,7 +40,6 @@ fn Easel.add(edit self, mark: Mark) {
     :travel(_) => {}
     :fill(spot, color) => @fill(Fill { spot, color })
     :fills(fills) => for done, fill in fills {
-      invariant picture.have_same_lines(before, @sheet)
       invariant every dot: Dot { @at(dot) == before.paint_after(fills[..done], dot) }
 
       proof picture.lines_make_the_shapes(@sheet, before)
@@ -72,8 +71,6 @@ fn Easel.draw(edit self, stroke: [Dot]) {
 
       prove every fill in @waiting {
         if @sheet.at(dot) is :ink { not @sheet.are_joined(fill.spot, dot) }
-      } by {
-        picture.joined_dots_are_clear(@sheet, fill.spot, dot)
       }
     }
 

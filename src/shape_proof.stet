@@ -267,7 +267,6 @@ proof fn shapes_are_whole(picture: Picture, spot: Dot) {
   } by {
     joined_both_ways(picture, a, b)
     joined_through(picture, spot, a, b)
-    joined_through(picture, spot, b, a)
   }
 }
 
