@@ -9,7 +9,7 @@ None.
 3. Coloring a shape colors all of it and all its twins, and never crosses or covers a line.
 4. I can do everything with the single key. Whatever keys a helper pressed before me, I can reach every choice with my one switch, whether it sends Space or Enter. The one exception is a light that was left standing on Save and quit: my press picks it, and nothing is lost.
 5. Nothing has a deadline, not even the cycling light. Waiting never acts, and a choice that I missed comes round again.
-6. A slip costs me nothing: however long I hold a key down, it picks one choice at most, and a stroke or a color can be undone. The limit is a keyboard that leaves 0.75 s or more, before its repeats or between them, where a held key counts more than once.
+6. A slip costs me nothing: however long I hold a key down, and however long my piece is, it picks one choice at most, and a stroke or a color can be undone. The limit is a keyboard that leaves 0.75 s or more, before its repeats or between them, where a held key counts more than once.
 7. My picture isn't lost when I finish, and no card is ever written over or removed.
 8. A color that I put on a shape stays with my own twin of it, in every pattern where that twin is still a shape, unless a later color lands there.
 9. A piece comes back exactly as I left it, undo and redo included, unless I was told that it wasn't being kept. On a healthy disk, a kill or a power cut loses only the last second, and never leaves half a change.
@@ -39,6 +39,7 @@ None.
 - The single key counts again only once it has been left alone for 0.75 s, whatever came between, so steady quick tapping counts once. Space and Enter share that timing, and the light waits while either is held.
 - Every other key that picks a choice has to be left alone for the same time, unless another key came between, even if its first press opened another page. Being ignored changes nothing. Keys that only move the light count every time.
 - The time that the table takes to work out a choice or a picture, or waits for a save, the shelf or a slow terminal's redraw, doesn't count as a pause between presses, or toward the light's time on a choice.
+- The table is ready within a second of my letting go of a held key, however long the piece is.
 - A letter is the same key with Shift or Caps Lock. An arrow and its digit are different keys, and a key that does nothing still counts as one that came between. A line feed, which is also what Ctrl-J sends, is the same key as Enter. So one that follows a carriage return within 0.75 s is part of that press. Line feeds that are already waiting when the table opens or resumes, with no other key before them, are the end of the shell's command and do nothing.
 - A Tab, Up or Down that only brings the light back counts as moving it by hand.
 - A shortcut or a rest puts the light out. The next press only brings it back.
