@@ -2,25 +2,18 @@
 import tasks
 import zone
 import server/scenarios { HostProcess, read_file, remove_file, write_file }
-import ./app { App }
 import ./art
 import ./choices { Choice }
+import ./dots { ink_shade, painted }
 import ./grid { Dot }
 import ./picture { Color }
+import ./samples { after, card_after }
 import ./scene {
-  bottom_line, card_count, count, dots_shown, finish, kill, names_in, pieces, play, shows, start,
-  titles, type_keys, visit,
+  bottom_line, card_count, dots_shown, finish, kill, names_in, pieces, play, shows, start, titles,
+  type_keys, visit,
 }
-
-const ink: u8 = 60
 
 fn todays_flower() -> Text { zone.format("Flower, %-d %b", Clock.now()) }
-
-fn card_after(chosen: [Choice]) -> Text {
-  var state = App.new()
-  for choice in chosen { state.choose(choice) }
-  art.card(state.drawing.picture())
-}
 
 // The pen hides some dots on the drawing page, so these are counted on the menu.
 fn dots_on_table(table: HostProcess, shade: u8) -> Int {
@@ -71,12 +64,12 @@ test "a piece comes back after a kill, and a held key only opens it" with scenar
       _ = tasks.sleep(30ms)
     }
 
-    expect shows(table, "Lower the pen") and dots_on_table(table, ink) == 33
+    expect shows(table, "Lower the pen") and dots_on_table(table, ink_shade) == 33
     expect pieces() is [kept] and kept.drawing.pen() == Dot { x: 8, y: 8 }
     type_keys(table, "m")
     expect shows(table, "Stroke length: long")
     type_keys(table, "d r")
-    expect dots_on_table(table, ink) == 93
+    expect dots_on_table(table, ink_shade) == 93
     finish(table)
     expect read_file("cards/card-001.txt") == card_after([
       :change_length,
@@ -98,16 +91,17 @@ test "nine pieces take two pages, and only a change moves one to the front" with
     for keys in ["{switch} {switch}", "1 8"] {
       table = start()
       expect titles(table)[8..] == ["Older pieces", "New sheet", "Menu"]
-      expect dots_shown(table, ink) == 17 and colors_listed(table) == latest
+      expect dots_shown(table, ink_shade) == 17 and colors_listed(table) == latest
       type_keys(table, "o")
       expect titles(table) == [todays_flower(), "Older pieces", "New sheet", "Menu"]
       type_keys(table, keys)
-      expect dots_on_table(table, art.shade(:rose)) + dots_on_table(table, ink) == grid.dot_count
+      expect dots_on_table(table, art.shade(:rose)) + dots_on_table(table, ink_shade)
+        == grid.dot_count
       finish(table)
     }
 
     table = start()
-    expect dots_shown(table, ink) == 17 and colors_listed(table) == [Color.rose] + latest[..7]
+    expect dots_shown(table, ink_shade) == 17 and colors_listed(table) == [Color.rose] + latest[..7]
     kill(table)
   })
 }
@@ -146,9 +140,9 @@ test "two tables that change one piece leave two" with scenarios {
       table = start()
       expect titles(table).size == 4
       type_keys(table, key)
-      expect dots_on_table(table, ink) == dots
+      expect dots_on_table(table, ink_shade) == dots
       type_keys(table, "u")
-      expect dots_on_table(table, ink) == 17
+      expect dots_on_table(table, ink_shade) == 17
       kill(table)
     }
   })
@@ -177,7 +171,7 @@ test "two tables that change one piece at the same instant leave two" with scena
       expect first.wait_for_exit(1h) == 0 and second.wait_for_exit(1h) == 0
     })
 
-    expect pieces().map(piece => count(piece, :ink)).sorted() == [45, 49]
+    expect pieces().map(piece => painted(piece.drawing, :ink).size).sorted() == [45, 49]
   })
 }
 
@@ -220,9 +214,9 @@ test "a move of the lifted pen isn't a piece, but a stroke that's undone is" wit
     type_keys(table, "d 6 u")
     finish(table)
     again = start()
-    expect card_count() == 0 and titles(again).size == 3 and dots_shown(again, ink) == 0
+    expect card_count() == 0 and titles(again).size == 3 and dots_shown(again, ink_shade) == 0
     type_keys(again, "1 r")
-    expect dots_on_table(again, ink) == 17
+    expect dots_on_table(again, ink_shade) == 17
     kill(again)
   })
 }
@@ -238,22 +232,19 @@ fn keys_for(changes: [Change]) -> Text {
 }
 
 test "stopping and going on gives the piece that drawing straight through would" (
-  before: [Change; 5],
-  after: [Change; 3],
+  earlier: [Change; 5],
+  later: [Change; 3],
   is_killed: Bool,
 ) with scenarios {
-  var state = App.new()
-  state.choose(:stroke(:right))
-  for change in before[..] + after[..] {
-    state.choose(:open(if change is :paint(_) { :color } else { :draw }))
-    state.choose(change)
-  }
+  chosen = (earlier[..] + later[..]).flat_map(change => {
+    [Choice.open(if change is :paint(_) { :color } else { :draw }), change]
+  })
 
   play(() => {
     table = start()
-    type_keys(table, "6 {keys_for(before)}")
+    type_keys(table, "6 {keys_for(earlier)}")
     if is_killed { kill(table) } else { finish(table) }
-    visit("1 {keys_for(after)}")
-    expect pieces() == [state.piece()]
+    visit("1 {keys_for(later)}")
+    expect pieces() == [after([Choice.stroke(:right)] + chosen).piece()]
   })
 }

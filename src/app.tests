@@ -1,15 +1,9 @@
 import time
 import ./grid { Dot }
 import ./listing
-import ./piece { Record, Version }
 import ./plain { Painter }
+import ./samples { Hops, after, record_after, star }
 import ./symmetry { Pattern }
-
-fn after(chosen: [Choice]) -> App {
-  var app = App.new()
-  for choice in chosen { app.choose(choice) }
-  app
-}
 
 test "a stroke draws, unless the pen is lifted" {
   expect after([:stroke(:right)]).drawing.picture().at(Dot { x: 0, y: -4 }) is :ink
@@ -27,19 +21,6 @@ test "undo takes the pen back too" {
   expect after([:stroke(:up), :stroke(:left), :undo]).drawing.pen() == Dot { x: 0, y: -4 }
   expect after([:undo]).notice == "There's nothing to undo."
 }
-
-// Two kinds of triangle around the center, and the background.
-const star: List<Choice> = [
-  :stroke(:right),
-  :stroke(:right),
-  :stroke(:down),
-  :stroke(:down),
-  :stroke(:up_left),
-  :stroke(:up_left),
-  :stroke(:down_right),
-  :stroke(:up_right),
-  :open(:color),
-]
 
 fn color_at(app: App, x: grid.Coordinate, y: grid.Coordinate) -> Color? {
   if app.drawing.picture().at(Dot { x, y }) is :wash(color) { color } else { none }
@@ -124,9 +105,9 @@ fn App.pick(edit self, edit now: Duration, choice: Choice) {
 
 // Enough pieces for two pages, so that every slot is offered.
 fn full_shelf() -> Listing {
-  version = Version { piece: after([:stroke(:up)]).piece(), changed: Moment.epoch() }
-  date = time.date(version.changed)
-  entry = Entry { name: "piece", record: Record { version }, date, is_on_table: false }
+  record = record_after([:stroke(:up)])
+  date = time.date(record.version.changed)
+  entry = Entry { name: "piece", record, date, is_on_table: false }
   Listing.of(List.filled(listing.page_size + 1, Frozen.of(entry)), 0)
 }
 
@@ -212,8 +193,6 @@ fn lines_in(pattern: Pattern, own_strokes: [Dot]) -> Painter {
   painter.draw(own_strokes)
   painter
 }
-
-type Hops = Int where 0 <= it <= 3
 
 test "a color stays with my own twin, in every pattern where that's still a shape" (
   pattern: Pattern,

@@ -2,24 +2,19 @@ import sim
 import system { FakeDisk }
 import tasks
 import ./grid { Direction }
+import ./samples { after, card_after }
 
 with Fs, Disk, FileInfo, FileControl = FakeDisk.new()
 
-fn one_stroke(direction: Direction) -> App {
-  var state = App.new()
-  state.choose(:stroke(direction))
-  state
-}
-
 // Returns the card's name, if the painter was told that it's saved.
 fn save_stroke(direction: Direction) -> Text? {
-  var state = one_stroke(direction)
+  var state = after([:stroke(direction)])
   save_if_new(edit state, "cards") catch _ {}
   state.last_card?.name
 }
 
 fn holds(name: Str, direction: Direction) -> Bool {
-  Fs.files["cards/{name}"] == art.card(one_stroke(direction).drawing.picture())
+  Fs.files["cards/{name}"] == card_after([:stroke(direction)])
 }
 
 const directions: List<Direction> = [:up, :up_right]

@@ -2,9 +2,8 @@
 import tasks
 import unix
 import server/scenarios { HostProcess, becomes_true, main_host, read_file, start_command }
-import ./app { App }
-import ./art
 import ./main
+import ./samples { StallMs, card_after }
 
 // Draws one stroke, and then plays `ending` on a disk that stalls at the card's write. That's the
 // third, after the trial of the folder and the piece.
@@ -22,11 +21,7 @@ fn start_and_draw() -> HostProcess {
   painter
 }
 
-fn card() -> Text {
-  var state = App.new()
-  state.choose(:stroke(:right))
-  art.card(state.drawing.picture())
-}
+fn card() -> Text { card_after([:stroke(:right)]) }
 
 test "a held Ctrl-C saves the picture" with scenarios {
   with_slow_disk(1000, painter => {
@@ -58,7 +53,6 @@ test "a card that can only be printed gives exit code 1, even after a signal" wi
   })
 }
 
-type StallMs = Int where 1 <= it <= 10_000
 type GapMs = Int where 0 <= it <= 1000
 type Stop = unix.SignalKind where it is :int | :term | :hup | :quit
 

@@ -1,14 +1,12 @@
 // Color the rest, by the real main's keys and screen.
 import server/scenarios { HostProcess, becomes_true }
 import ./art
+import ./dots { ink_shade, painted }
 import ./grid
 import ./picture { Color }
 import ./scene {
-  bottom_line, count, dots_on_card, dots_shown, finish, pieces, play, shows, start, type_keys,
-  visit,
+  bottom_line, dots_on_card, dots_shown, finish, pieces, play, shows, start, type_keys, visit,
 }
-
-const ink: u8 = 60
 
 // The color and the number of dots of each shape in the piece that's kept, from the center outward.
 fn shapes() -> List<(Color, Int)> {
@@ -31,7 +29,7 @@ fn in_picture(table: HostProcess, color: Color) -> Int { dots_shown(table, art.s
 test "one key colors a triangle and the background" with scenarios {
   play(() => {
     visit("6 6 2 2 7 7 c a")
-    expect on_card(:gold) == 168 and on_card(:rose) == 1392 and dots_on_card(ink) == 121
+    expect on_card(:gold) == 168 and on_card(:rose) == 1392 and dots_on_card(ink_shade) == 121
   })
 }
 
@@ -41,7 +39,7 @@ test "one undo takes back three colors, and one redo brings them back" with scen
     type_keys(table, "6 e 3 9 e 3 e 2 e 1 c a")
     expect shapes() == [(:gold, 452), (:rose, 452), (:sky, 544)]
     type_keys(table, "u")
-    expect colors() == [:paper, :paper, :paper] and count(pieces()[0], :ink) == 233
+    expect colors() == [:paper, :paper, :paper] and painted(pieces()[0].drawing, :ink).size == 233
     type_keys(table, "r")
     expect shapes() == [(:gold, 452), (:rose, 452), (:sky, 544)]
     finish(table)
@@ -105,7 +103,7 @@ test "the light shows Color the rest, and either switch picks it a round later" 
     type_keys(table, "6 6 2 2 7 7 c {switch}")
     expect becomes_true(30s, () => shows(table, "> Color the rest"))
     expect in_picture(table, :gold) == 168 and in_picture(table, :rose) == 1392
-    expect dots_shown(table, ink) == 121
+    expect dots_shown(table, ink_shade) == 121
     expect becomes_true(3s, () => shows(table, "> Undo"))
     expect colors() == [:paper, :paper] and in_picture(table, :gold) == 0
     expect becomes_true(30s, () => shows(table, "> Color the rest"))
@@ -122,7 +120,7 @@ test "a wallpaper's shapes are colored across its seams" with scenarios {
     expect shows(table, "Tiles wallpaper")
     type_keys(table, "6 6 3 2 c a")
     finish(table)
-    expect [on_card(:gold), on_card(:rose), on_card(:sky), dots_on_card(ink)]
+    expect [on_card(:gold), on_card(:rose), on_card(:sky), dots_on_card(ink_shade)]
       == [684, 216, 196, 585]
   })
 }
@@ -135,7 +133,7 @@ test "the key does nothing on the drawing page, and a blank sheet turns gold" wi
     expect scene.frame(table).text() == before and pieces().is_empty()
     type_keys(table, "c a d 6")
     finish(table)
-    expect on_card(:gold) == 1664 and dots_on_card(ink) == 17
+    expect on_card(:gold) == 1664 and dots_on_card(ink_shade) == 17
   })
 }
 

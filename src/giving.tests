@@ -2,6 +2,7 @@
 import file_details
 import server/scenarios { main_host, read_file, remove_file, write_file }
 import ./art
+import ./dots { ink_shade }
 import ./picture { Picture }
 import ./scene { bottom_line, card_count, finish, kill, pieces, play, start, type_keys, visit }
 
@@ -97,7 +98,7 @@ test "a new piece's card that's given away is made again, and only once" with sc
     remove_file(first_card)
     type_keys(table, "s")
     expect bottom_line(table) == "Your card is saved as card-001.txt."
-    expect card_count() == 1 and scene.dots_on_card(60) == 17
+    expect card_count() == 1 and scene.dots_on_card(ink_shade) == 17
     finish(table)
     expect card_count() == 1
   })

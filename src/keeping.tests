@@ -2,17 +2,13 @@
 import file_details
 import tasks
 import server/scenarios { main_host, read_file }
-import ./app { App }
-import ./art
 import ./choices { Choice }
-import ./piece { Piece }
-import ./scene { bottom_line, count, finish, kill, names_in, pieces, play, start, type_keys, visit }
+import ./dots { ink_shade, painted }
+import ./samples { StallMs, after, card_after }
+import ./scene { bottom_line, finish, kill, names_in, pieces, play, start, type_keys, visit }
 
-fn piece_after(chosen: [Choice]) -> Piece {
-  var state = App.new()
-  for choice in chosen { state.choose(choice) }
-  state.piece()
-}
+// Whether the shelf has one piece, which is the one that these choices make.
+fn keeps_just(chosen: [Choice]) -> Bool { pieces() == [after(chosen).piece()] }
 
 test "a sheet with no line and no color leaves the folder empty" with scenarios {
   play(() => {
@@ -24,7 +20,7 @@ test "a sheet with no line and no color leaves the folder empty" with scenarios 
 test "a piece stays one when it's all undone, and even when that can't be redone" with scenarios {
   play(() => {
     visit("6 u l 8 f n")
-    expect pieces() == [piece_after([:lift_pen, :stroke(:up)])]
+    expect keeps_just([:lift_pen, :stroke(:up)])
   })
 }
 
@@ -41,7 +37,7 @@ test "each kind of change is kept within a second, with no press" with scenarios
   play(() => {
     type_keys(start(), "6 {keys}")
     scenarios.power_loss()
-    expect pieces() == [piece_after([:stroke(:right), last])]
+    expect keeps_just([:stroke(:right), last])
   })
 }
 
@@ -50,7 +46,7 @@ test "keys that come all at once are kept, however the piece is left" with scena
   play(() => {
     table = start()
     type_keys(table, "68{ending}")
-    expect pieces() == [piece_after([:stroke(:right), :stroke(:up)])]
+    expect keeps_just([:stroke(:right), :stroke(:up)])
     kill(table)
   })
 }
@@ -61,12 +57,10 @@ test "a kill or a power cut at any moment leaves a whole version" with scenarios
     table = start()
     type_keys(table, "6")
     simulate(only: [:crash, :power_loss], () => type_keys(table, "8"))
-    expect pieces() == [piece_after(strokes)] or pieces() == [piece_after(strokes[..1])]
+    expect keeps_just(strokes) or keeps_just(strokes[..1])
     table.signal(:kill)
   })
 }
-
-type StallMs = Int where 1 <= it <= 10_000
 
 test "a key that's held picks once, even if keeping the piece holds up the whole table" (
   stall: StallMs,
@@ -82,7 +76,7 @@ test "a key that's held picks once, even if keeping the piece holds up the whole
     _ = tasks.sleep(11s)
     type_keys(table, "6")
     finish(table)
-    expect pieces() == [piece_after([:stroke(:right), :stroke(:right)])]
+    expect keeps_just([:stroke(:right), :stroke(:right)])
   }))
 }
 
@@ -96,7 +90,7 @@ test "while the shelf's disk hangs, keys show at once and keep their timing" wit
     scenarios.set_disk_fault(:ok)
     _ = tasks.sleep(1s)
     kill(table)
-    expect pieces() == [piece_after(List.filled(3, Choice.stroke(:right)) + [:lift_pen])]
+    expect keeps_just(List.filled(3, Choice.stroke(:right)) + [:lift_pen])
   })
 }
 
@@ -106,7 +100,7 @@ test "a signal that comes while a piece is being left doesn't lose it" with scen
     type_keys(table, "6 8 fn")
     table.signal(:term)
     expect table.wait_for_exit(1m) is not none
-    expect pieces() == [piece_after([:stroke(:right), :stroke(:up)])]
+    expect keeps_just([:stroke(:right), :stroke(:up)])
   }))
 }
 
@@ -117,8 +111,7 @@ test "if the last try fails, the card is saved, and the exit code is 1" with sce
     type_keys(table, each("6 f q", "6 \x03"))
     expect table.wait_for_exit(1m) == 1
     expect table.terminal_output().contains("painter: this piece isn't being kept: ")
-    expect read_file("cards/card-001.txt")
-      == art.card(piece_after([:stroke(:right)]).drawing.picture())
+    expect read_file("cards/card-001.txt") == card_after([:stroke(:right)])
   })
 }
 
@@ -156,7 +149,7 @@ test "a stroke that can't be kept is drawn, and the bottom line says so until a 
     type_keys(table, "8")
     expect bottom_line(table) == warning
     type_keys(table, "m _")
-    expect bottom_line(table) == warning and scene.dots_shown(table, 60) == 45
+    expect bottom_line(table) == warning and scene.dots_shown(table, ink_shade) == 45
     type_keys(table, "d")
     _ = set_trouble(trouble, false)
     type_keys(table, "l")
@@ -166,7 +159,7 @@ test "a stroke that can't be kept is drawn, and the bottom line says so until a 
     type_keys(again, "1")
     expect scene.shows(again, "Lower the pen")
     type_keys(again, "m")
-    expect scene.dots_shown(again, 60) == 45
+    expect scene.dots_shown(again, ink_shade) == 45
     kill(again)
   })
 }
@@ -188,7 +181,8 @@ test "leaving a piece tries again, and isn't refused if that fails" with scenari
       }
 
     finish(table)
-    expect pieces() is [kept] and count(kept, :ink) == if is_mended { 45 } else { 17 }
+    expect pieces() is [kept]
+      and painted(kept.drawing, :ink).size == if is_mended { 45 } else { 17 }
   })
 }
 
@@ -202,6 +196,6 @@ test "a disk that has stopped answering is reported, and tried again at closing"
     expect bottom_line(table).starts_with("This piece isn't being kept: ")
     scenarios.set_disk_fault(:ok)
     finish(table)
-    expect pieces() == [piece_after([:stroke(:right), :stroke(:up)])]
+    expect keeps_just([:stroke(:right), :stroke(:up)])
   })
 }

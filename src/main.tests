@@ -6,6 +6,7 @@ import system { FakeDisk, FakeEnv, FakeLog, FakeStdin, FakeStdout }
 import tasks
 import unix { FakeTerminal }
 import ./grid
+import ./samples { StallMs, card_after, strokes }
 
 with Env = FakeEnv.new(),
   Fs, Disk, FileInfo, FileControl = FakeDisk.new(),
@@ -39,18 +40,12 @@ test "a pace under a second is refused" {
   expect main() == 2 and Log.lines.any(line => line.contains("must be 1s or more"))
 }
 
-fn card_after(directions: [grid.Direction]) -> Text {
-  var state = App.new()
-  for direction in directions { state.choose(:stroke(direction)) }
-  art.card(state.drawing.picture())
-}
-
 test "the light keeps the pace that was asked for" {
   run_as_written()
   (press, direction) = each((5900ms, grid.Direction.up), (6100ms, grid.Direction.up_right))
   Env.arguments = ["--pace", "5s"]
   Stdin.after(press, " fq")
-  expect main() == 0 and Fs.files["cards/card-001.txt"] == card_after([direction])
+  expect main() == 0 and Fs.files["cards/card-001.txt"] == card_after(strokes([direction]))
 }
 
 test "the line feed that ended the shell's command picks nothing, and keys typed ahead still do" {
@@ -59,7 +54,7 @@ test "the line feed that ended the shell's command picks nothing, and keys typed
   drawn: List<grid.Direction> = if ahead == "\n" { [:up] } else { [:right, :up] }
   Stdin.input = copy ahead.bytes
   Stdin.after(1s, "8fq")
-  expect main() == 0 and Fs.files["cards/card-001.txt"] == card_after(drawn)
+  expect main() == 0 and Fs.files["cards/card-001.txt"] == card_after(strokes(drawn))
 }
 
 test "quitting saves the card, shows it and puts the terminal back" {
@@ -67,7 +62,7 @@ test "quitting saves the card, shows it and puts the terminal back" {
   Env.arguments = ["ward"]
   Stdin.after(1s, "63fq")
   expect main() == 0 and Terminal.mode is :normal
-  expect Fs.files["ward/card-001.txt"] == card_after([:right, :down_right])
+  expect Fs.files["ward/card-001.txt"] == card_after(strokes([:right, :down_right]))
   expect Stdout.out.contains("Saved as ward/card-001.txt")
 }
 
@@ -78,10 +73,8 @@ test "the picture is saved after a signal, and an older card is left alone" {
   Signals.after(2s, each(:term, :hup, :int))
   _ = main()
   expect Fs.files["cards/card-001.txt"] == "older"
-  expect Fs.files["cards/card-002.txt"] == card_after([:right])
+  expect Fs.files["cards/card-002.txt"] == card_after(strokes([:right]))
 }
-
-type StallMs = Int where 1 <= it <= 10_000
 
 // The card's write is the third, after the trial of the folder and the piece.
 test "a key that's held through a slow save picks once" (stall: StallMs) {
@@ -94,7 +87,7 @@ test "a key that's held through a slow save picks once" (stall: StallMs) {
 
   // A stroke on the new sheet would have made a second card, and a second piece.
   expect Fs.files.keys().sorted() == ["cards/card-001.txt", "cards/pieces/piece-001"]
-  expect Disk.write_at.calls[2].args.data == card_after([:down_right])
+  expect Disk.write_at.calls[2].args.data == card_after(strokes([:down_right]))
 }
 
 type Redraw = Int where 0 <= it <= 3
@@ -124,7 +117,7 @@ test "a key that's held picks once, whichever redraw lags and for however long" 
     expect main() == 130
   }
 
-  expect Fs.files["cards/card-001.txt"] == card_after([direction])
+  expect Fs.files["cards/card-001.txt"] == card_after(strokes([direction]))
 }
 
 // Work takes no time in a test. But each pick reads the date, so it can be made to take some here.
@@ -151,7 +144,7 @@ test "a key that's held picks once, however long its choice takes to work out" (
   for press in 0..stall / gap + 3 { Stdin.after(1s + Duration.from_ms(gap * press), key) }
   Stdin.after(20s, "\x03")
   with Clock = SlowPicks { stall: Duration.from_ms(stall) } { expect main() == 130 }
-  expect Fs.files["cards/card-001.txt"] == card_after([direction])
+  expect Fs.files["cards/card-001.txt"] == card_after(strokes([direction]))
 }
 
 test "the light waits while a choice is worked out" {
@@ -160,7 +153,7 @@ test "the light waits while a choice is worked out" {
   Stdin.after(8s, " ")  // The first stroke has been showing for 2 s.
   Stdin.after(20s, "\x03")
   with Clock = SlowPicks { stall: 5s } { expect main() == 130 }
-  expect Fs.files["cards/card-001.txt"] == card_after([:up, :up])
+  expect Fs.files["cards/card-001.txt"] == card_after(strokes([:up, :up]))
 }
 
 test "the light waits while a redraw lags" {
@@ -169,7 +162,7 @@ test "the light waits while a redraw lags" {
   Stdin.after(press, " ")
   Stdin.after(20s, "\x03")
   with Stdout = LaggingOutput { slow_redraw: 0, stall } { expect main() == 130 }
-  expect Fs.files["cards/card-001.txt"] == card_after([:up])
+  expect Fs.files["cards/card-001.txt"] == card_after(strokes([:up]))
 }
 
 test "after a slow redraw, the light still moves on and an unhurried key still counts" {
@@ -178,7 +171,7 @@ test "after a slow redraw, the light still moves on and an unhurried key still c
   Stdin.after(11s, "6")
   Stdin.after(11_800ms, "6\x03")
   with Stdout = LaggingOutput { slow_redraw: 1, stall: 2s } { expect main() == 130 }
-  expect Fs.files["cards/card-001.txt"] == card_after([:down_right, :right, :right])
+  expect Fs.files["cards/card-001.txt"] == card_after(strokes([:down_right, :right, :right]))
 }
 
 test "the light waits while a card is saved" {
@@ -187,7 +180,7 @@ test "the light waits while a card is saved" {
   Stdin.after(9s, " ")  // The new sheet has been showing for 2 s.
   Stdin.after(20s, "\x03")
   expect simulate(replay: "slow(Disk.write_at, 3, 5s)", () => main()) == 130
-  expect Fs.files["cards/card-002.txt"] == card_after([:up])
+  expect Fs.files["cards/card-002.txt"] == card_after(strokes([:up]))
 }
 
 test "a card that can't be saved is printed" {
@@ -201,7 +194,7 @@ test "a card that can't be saved is printed" {
     },
   )
 
-  expect exit_code == 1 and Stdout.out.contains(card_after([:right]))
+  expect exit_code == 1 and Stdout.out.contains(card_after(strokes([:right])))
 }
 
 test "a folder that can't be made is reported before any drawing" {
@@ -235,7 +228,7 @@ test "trying the folder leaves nothing behind, and uses up no card number" {
   Stdin.after(10s, "6fq")
   expect main() == 0 and io.list_names("cards") == ["card-001.txt", "card-002.txt", "pieces"]
   expect Fs.files["cards/card-001.txt"] == "older"
-  expect Fs.files["cards/card-002.txt"] == card_after([:right])
+  expect Fs.files["cards/card-002.txt"] == card_after(strokes([:right]))
 }
 
 test "whatever a folder's permissions and room, the table only opens if the card can be kept" {
@@ -248,7 +241,7 @@ test "whatever a folder's permissions and room, the table only opens if the card
   exit_code = main()
   file_details.chmod("cards", 0o700)
   if rights == 7 and room == 1 << 20 {
-    expect exit_code == 0 and Fs.files["cards/card-002.txt"] == card_after([:right])
+    expect exit_code == 0 and Fs.files["cards/card-002.txt"] == card_after(strokes([:right]))
   } else {
     expect exit_code == 1 and Stdout.out.is_empty() and has_just_that_card()
     expect Log.lines is [line] and line.starts_with("painter: can't keep cards there:")

@@ -1,8 +1,8 @@
 // Checks that each pattern is what its name and its caption say. The claims take the Pattern table
 // as given, so these tests measure each pattern from its twins, and don't read the table's columns.
 import extra/tui
-import ./app { App }
 import ./grid { Dot }
+import ./samples { after }
 import ./screen
 import ./symmetry { Pattern }
 
@@ -126,9 +126,8 @@ test "each pattern's heading and caption describe its kind" {
   if kind.glides != "" { parts.push("glide") } else if kind.mirrors != "" { parts.push("mirror") }
   if kind.repeats is not :nowhere { parts.push("slides") }
 
-  var state = App.new(), frame = tui.Frame.new((78, 24))
-  state.choose(:switch_to(titled(kind.title)))
-  screen.draw(edit frame, state)
+  var frame = tui.Frame.new((78, 24))
+  screen.draw(edit frame, after([:switch_to(titled(kind.title))]))
   lines = frame.text().lines()
   expect lines[1].trim_end().ends_with("   {kind.title} {family}")
   expect lines[2].trim_end().ends_with("   {parts.join(", ")}")

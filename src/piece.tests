@@ -1,12 +1,6 @@
 import codec
-import ./app { App }
 import ./choices { Choice }
-
-fn record_after(chosen: [Choice]) -> Record {
-  var state = App.new()
-  for choice in chosen { state.choose(choice) }
-  Record { version: Version { piece: state.piece(), changed: Moment.epoch() } }
-}
+import ./samples { record_after }
 
 const every_kind: List<Choice> = [
   :change_length,

@@ -6,9 +6,8 @@ import server/scenarios {
   HostProcess, becomes_true, main_host, read_file, read_file_bytes, start_command,
 }
 import ./art
-import ./grid
+import ./dots
 import ./main
-import ./picture { Paint }
 import ./piece { Piece }
 
 pub fn play(scene: fn()) { play_on(["TERM=xterm-256color"], scene) }
@@ -49,11 +48,7 @@ pub fn kill(table: HostProcess) {
   expect table.wait_for_exit(1s) is not none
 }
 
-pub fn frame(table: HostProcess) -> tui.Frame {
-  var pane = tui.Pane.new(80, 24, 0)
-  _ = pane.push(table.terminal_output().bytes)
-  pane.frame(0)
-}
+pub fn frame(table: HostProcess) -> tui.Frame { dots.screen_after(table.terminal_output()) }
 
 pub fn shows(table: HostProcess, text: Str) -> Bool { frame(table).text().contains(text) }
 
@@ -90,25 +85,11 @@ fn picture_in(shown: tui.Frame, left: Size) -> Cells {
 }
 
 fn card_frame(name: Str) -> tui.Frame {
-  var pane = tui.Pane.new(80, 24, 0)
-  text = read_file("cards/{name}") else panic("there's no {name}")
-  _ = pane.push(text.replace("\n", "\r\n"))
-  pane.frame(0)
+  dots.card_on_screen(read_file("cards/{name}") else panic("there's no {name}"))
 }
 
 fn dots_in(shown: tui.Frame, shade: u8) -> Int {
-  var dots = 0
-  for runs in shown.runs() {
-    for run in runs {
-      for glyph in run.text.chars {
-        top = if glyph is '█' | '▀' { run.style.color } else { run.style.background }
-        bottom = if glyph is '█' | '▄' { run.style.color } else { run.style.background }
-        dots += [top, bottom].count(color => color == :numbered(shade))
-      }
-    }
-  }
-
-  dots
+  dots.pixels_in(shown).sum(row => row.count(color => color == :numbered(shade)))
 }
 
 pub fn card_count() -> Int { names_in("cards").count(name => name.starts_with("card-")) }
@@ -125,9 +106,4 @@ pub fn pieces() -> List<Piece> {
     file = read_file_bytes("cards/pieces/{name}") else panic("it's listed")
     (piece.decode(file) else panic("{name} isn't a piece")).version.piece
   })
-}
-
-pub fn count(piece: Piece, paint: Paint) -> Int {
-  sheet = piece.drawing.picture()
-  grid.dots.count(dot => sheet.at(dot) == paint)
 }

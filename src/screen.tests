@@ -1,52 +1,18 @@
 // The claims end at the picture, so these tests read the screen's cells back as dots.
+import ./dots { colors_in, colors_of }
 import ./grid { Dot }
+import ./samples { Hops, after, star, strokes }
 
 // Returns the color that the screen shows at each dot, in reading order. The picture starts in the
 // top left corner, since the window is only just large enough for it.
 fn colors_shown(state: App, scale: Int = 1) -> List<tui.Color> {
   var frame = Frame.new(if scale == 1 { (78, 24) } else { (123, 46) })
   draw(edit frame, state)
-  var pixels = List<List<tui.Color>>()
-  for runs in frame.runs() {
-    var top = List<tui.Color>(), bottom = List<tui.Color>()
-    for run in runs {
-      for glyph in run.text.chars {
-        top.push(if glyph is '█' | '▀' { run.style.color } else { run.style.background })
-        bottom.push(if glyph is '█' | '▄' { run.style.color } else { run.style.background })
-      }
-    }
-
-    pixels.append([top, bottom])
-  }
-
-  grid.dots.map(dot => pixels[(dot.y + 22) * scale][(dot.x + 22) * scale])
-}
-
-fn colors_of(sheet: Picture) -> List<tui.Color> {
-  grid.dots.map(dot => {
-    tui.Color.numbered(if sheet.at(dot) is :wash(color) { art.shade(color) } else { 60 })
-  })
+  colors_in(frame, scale)
 }
 
 // Two kinds of triangle, one of them gold, and the background.
-fn star(pattern: Pattern) -> App {
-  var state = App.new()
-  for direction in [
-    Direction.right,
-    :right,
-    :down,
-    :down,
-    :up_left,
-    :up_left,
-    :down_right,
-    :up_right,
-  ] {
-    state.choose(:stroke(direction))
-  }
-
-  for choice in [Choice.open(:color), :paint(:gold), :switch_to(pattern)] { state.choose(choice) }
-  state
-}
+fn gold_star(pattern: Pattern) -> App { after(star + [:paint(:gold), :switch_to(pattern)]) }
 
 fn App.light_up(edit self, choice: Choice) {
   while @light.lit() != choice { @light.step(is_forward: true) }
@@ -59,7 +25,7 @@ fn App.picture_after(self, choice: Choice) -> Picture {
 }
 
 test "the screen shows every dot in its place and color, at either size" (pattern: Pattern) {
-  var state = star(pattern)
+  var state = gold_star(pattern)
   state.choose(:open(:menu))
   expect colors_shown(state, each(1, 2)) == colors_of(state.drawing.picture())
 }
@@ -74,7 +40,7 @@ test "a color or a pattern that's lit shows just what picking it gives" (
     (choices.Page.patterns(:border), Choice.switch_to(:vine)),
   )
 
-  var state = star(pattern)
+  var state = gold_star(pattern)
   state.choose(:open(page))
   for _ in 0..hops { state.choose(:hop) }
   state.light_up(choice)
@@ -82,17 +48,15 @@ test "a color or a pattern that's lit shows just what picking it gives" (
 }
 
 test "nothing glows while Color the rest is lit, even if no shape is bare" {
-  var state = star(:flower)
+  var state = gold_star(:flower)
   for choice in [Choice.open(:color), :color_rest, :hop] { state.choose(choice) }
   expect has_visible_glow(state)
   state.light_up(:color_rest)
   expect colors_shown(state) == colors_of(state.drawing.picture())
 }
 
-type Hops = Int where 0 <= it <= 3
-
 test "the shape that glows is the one that a color would fill" (pattern: Pattern, hops: Hops) {
-  var state = star(pattern)
+  var state = gold_star(pattern)
   state.choose(:open(:color))
   for _ in 0..hops { state.choose(:hop) }
   shown = colors_shown(state)
@@ -135,12 +99,6 @@ fn has_visible_glow(state: App) -> Bool {
   false
 }
 
-fn after(chosen: [Choice]) -> App {
-  var state = App.new()
-  for choice in chosen { state.choose(choice) }
-  state
-}
-
 test "a colored shape of one dot glows" {
   var state = after([:stroke(:right), :stroke(:up_left), :stroke(:down), :stroke(:down_right)])
   for choice in [Choice.open(:color), :paint(:rose), :hop, :hop] { state.choose(choice) }
@@ -168,8 +126,7 @@ test "every shape glows when it's chosen, bare or colored" (
   is_short: Bool,
 ) {
   lengths: List<Choice> = if is_short { [:change_length, :change_length] } else { [] }
-  strokes = directions.map(direction => Choice.stroke(direction))
-  var state = after([Choice.switch_to(pattern)] + lengths + strokes + [:open(:color)])
+  var state = after([Choice.switch_to(pattern)] + lengths + strokes(directions) + [:open(:color)])
   for _ in 0..2 * state.drawing.picture().spots().size {
     expect has_visible_glow(state)
     state.choose(:paint(:gold))
@@ -179,9 +136,8 @@ test "every shape glows when it's chosen, bare or colored" (
 
 test "a gold triangle stays gold while another pattern is only lit" {
   pattern = each(Pattern.pinwheel, :brooch, :swirl, :butterfly, :parade, :meadow)
-  strokes =
-    [Direction.right, :right, :down, :down, :up_left, :up_left].map(way => Choice.stroke(way))
-  var state = after(strokes + [:open(:color), :paint(:gold), :open(:patterns(pattern.family()))])
+  triangle = strokes([:right, :right, :down, :down, :up_left, :up_left])
+  var state = after(triangle + [:open(:color), :paint(:gold), :open(:patterns(pattern.family()))])
   state.light_up(:switch_to(pattern))
   shown = colors_shown(state)
   expect shown[Dot { x: 6, y: 2 }.index()] == :numbered(art.shade(:gold))

@@ -2,18 +2,14 @@ import file_details
 import sim
 import system { FakeDisk, FakeEnv }
 import tasks
-import ./app { App }
 import ./grid { Direction }
+import ./samples { record_after, strokes }
 
 with Fs, Disk, FileInfo, FileControl = FakeDisk.new(), Env = FakeEnv.new()
 
 // Each stroke takes a second.
-fn strokes(directions: [Direction]) -> Record {
-  var state = App.new()
-  for direction in directions { state.choose(:stroke(direction)) }
-  Record {
-    version: Version { piece: state.piece(), changed: Moment.from_seconds(directions.size) },
-  }
+fn record_of(directions: [Direction]) -> Record {
+  record_after(strokes(directions), Moment.from_seconds(directions.size))
 }
 
 // What the files hold, by name.
@@ -23,9 +19,9 @@ fn on_shelf() -> List<Record?> {
 }
 
 const first_file = "ward/pieces/piece-001"
-const cross: Record = strokes([:right])
-const up: Record = strokes([:right, :up])
-const down: Record = strokes([:right, :down])
+const cross: Record = record_of([:right])
+const up: Record = record_of([:right, :up])
+const down: Record = record_of([:right, :down])
 
 fn drawn(record: Record) -> Place {
   var place = Place.new()
@@ -48,7 +44,7 @@ test "tables that change a piece at once each keep their version" {
   _ = drawn(cross)
   Fs.supports_links = each(true, false)
   Fs.supports_new_renames = Fs.supports_links
-  versions = [up, down, strokes([:right, :left])]
+  versions = [up, down, record_of([:right, :left])]
   simulate(only: [:slow], () => tasks.each_index(3, i => {
     var place = reopened(cross)
     place.keep("ward", versions[i])

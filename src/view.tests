@@ -1,10 +1,11 @@
 // A Session runs the view with no terminal.
 import system { FakeDisk, FakeEnv }
 import ./art
+import ./dots { painted }
 import ./drawing { Drawing }
 import ./grid { Dot }
 import ./picture { Color }
-import ./piece { Record, Version }
+import ./samples { record_after }
 import ./symmetry { Pattern }
 
 // No task keeps up with the changes here, so a piece is only kept when the table waits for that.
@@ -614,11 +615,10 @@ test "Enter does the same, with the same timing, however each press of it is sen
 
 // Shelves sheets of 1, 2, 3 and more strokes. The first is the latest.
 fn shelve(count: Size) {
-  var state = App.new()
+  drawn = List.filled_by(count, i => Choice.stroke(if i % 2 == 0 { :right } else { :left }))
   for age in 0..count {
-    state.choose(:stroke(if age % 2 == 0 { :right } else { :left }))
-    version = Version { piece: state.piece(), changed: Moment.from_seconds(-age) }
-    Fs.files["cards/pieces/older-{age}"] = Record { version }.encode()
+    record = record_after(drawn[..age + 1], Moment.from_seconds(-age))
+    Fs.files["cards/pieces/older-{age}"] = record.encode()
   }
 }
 
@@ -665,15 +665,9 @@ fn after_slowly(keys: Str) -> Table {
 
 fn Table.switch_to(edit self, pattern: Pattern) { @state.choose(:switch_to(pattern)) }
 
-fn Table.dots_of(self, color: Color) -> List<Dot> {
-  sheet = @state.drawing.picture()
-  grid.dots.filter(dot => sheet.at(dot) == :wash(color))
-}
+fn Table.dots_of(self, color: Color) -> List<Dot> { painted(@state.drawing, :wash(color)) }
 
-fn Table.ink(self) -> Int {
-  sheet = @state.drawing.picture()
-  grid.dots.count(dot => sheet.at(dot) is :ink)
-}
+fn Table.ink(self) -> Int { painted(@state.drawing, :ink).size }
 
 test "a gold triangle stays gold in other patterns, and the background stays bare" {
   (pattern, gold) = each(
