@@ -9,6 +9,7 @@ import ./art
 import ./dots
 import ./main
 import ./piece { Piece }
+import ./typing
 
 pub fn play(scene: fn()) { play_on(["TERM=xterm-256color"], scene) }
 
@@ -23,10 +24,10 @@ pub fn start() -> HostProcess {
   table
 }
 
-// Types keys that have spaces between them, and waits a second after each. An _ stands for Space.
+// Waits a second after each burst of keys.
 pub fn type_keys(table: HostProcess, keys: Str) {
-  for key in keys.split(' ') {
-    table.type_text(key.replace("_", " "))
+  for burst in typing.bursts(keys) {
+    table.type_text(burst)
     _ = tasks.sleep(1s)
   }
 }
