@@ -11,3 +11,17 @@ pub const right = "\x1b[C"
 pub fn bursts(keys: Str) -> List<Text> { keys.split(' ').map(burst => burst.replace(space, " ")) }
 
 expect bursts("6 62_") == ["6", "62 "]
+
+pub const sample_keys: List<Text> =
+  ["\t", enter, space, space, up, right] + "1234567890acdefglmnoprsuz+-".char_list().map(c => "{c}")
+
+// The keys that move the light and pick have cases of their own, so that they come often.
+pub type HelperKey = tab | enter | up | down | other(u8)
+
+pub table keys_of(key: HelperKey) -> Text {
+  :tab         => "\t"
+  :enter       => enter
+  :up          => up
+  :down        => down
+  :other(step) => sample_keys[step % sample_keys.size]
+}
