@@ -1,13 +1,15 @@
 // Going on with a piece another day, by the real main's keys and screen.
+import io
 import tasks
 import zone
-import server/scenarios { HostProcess, read_file, remove_file, write_file }
+import server/scenarios { HostProcess, read_file, read_file_bytes, remove_file, write_file }
 import ./art
 import ./choices { Choice }
 import ./dots { ink_shade, painted }
 import ./grid { Dot }
 import ./picture { Color }
-import ./samples { after, card_after }
+import ./piece { decode }
+import ./samples { after, card_after, piece_file }
 import ./scene {
   bottom_line, card_count, dots_shown, finish, kill, names_in, pieces, play, shows, start, titles,
   type_keys, visit,
@@ -22,6 +24,13 @@ fn dots_on_table(table: HostProcess, shade: u8) -> Int {
   dots = dots_shown(table, shade)
   type_keys(table, "d")
   dots
+}
+
+// The mat around the sheet has the color of bare paper.
+const mat_dots = 4 * (grid.side + 1)
+
+fn washes_on_table(table: HostProcess, colors: [Color]) -> List<Int> {
+  colors.map(color => dots_on_table(table, art.shade(color)))
 }
 
 // The one wash that each piece on the page shows when it's lit, from a light that's on the first.
@@ -156,7 +165,7 @@ test "a version that another table went on from outlives a kill of its own table
     type_keys(second, "1 u 9")
     kill(first)
     finish(second)
-    expect pieces().map(piece => piece.drawing.pen()) == [Dot { x: 4, y: -4 }, Dot { x: 4, y: 0 }]
+    expect pieces().map(kept => kept.drawing.pen()) == [Dot { x: 4, y: -4 }, Dot { x: 4, y: 0 }]
   })
 }
 
@@ -171,7 +180,7 @@ test "two tables that change one piece at the same instant leave two" with scena
       expect first.wait_for_exit(1h) == 0 and second.wait_for_exit(1h) == 0
     })
 
-    expect pieces().map(piece => painted(piece.drawing, :ink).size).sorted() == [45, 49]
+    expect pieces().map(kept => painted(kept.drawing, :ink).size).sorted() == [45, 49]
   })
 }
 
@@ -218,6 +227,61 @@ test "a move of the lifted pen isn't a piece, but a stroke that's undone is" wit
     type_keys(again, "1 r")
     expect dots_on_table(again, ink_shade) == 17
     kill(again)
+  })
+}
+
+test "a piece that's renamed stays in its file, and frees its number" with scenarios {
+  play(() => {
+    visit("6")
+    scenarios.main_host().run_function(() => {
+      io.rename("cards/pieces/piece-001", "cards/pieces/my rose") catch e { panic("{e}") }
+    })
+
+    visit("1 9 f n 2")
+    expect names_in("cards/pieces") == ["my rose", "piece-001"]
+    table = start()
+    type_keys(table, "2")
+    expect dots_on_table(table, ink_shade) == 49
+    kill(table)
+  })
+}
+
+// What an earlier build kept for 6 e 3 9 e 3 e 2 e 1 c 1 a 8 u f q. It has a color that was picked,
+// Color the rest, a color to redo and the note of its card.
+fn earlier_file() -> List<u8> {
+  body = "6727102a8278d1e6e882df30f9ac4c636172642d3030312e7478745820b7497e5b51036e86dae01f2a9b9281"
+    + "21e6e7afea52db4202f081a7b147c69641824006b2ae8365259ca2c5b50183200714865fe161c2a2d3828bad"
+    + "f8b20700c09f2cc0d95167c1fc01a5028badf8b200000100020003000400c1fc01a9028badf8b20400050106"
+    + "020703080409050a060b070c08c1fc01a9028badf8b20c080d070e060f0510041103120213011400c1fc01a5"
+    + "028badf8b214001401140214031404c1fc01a9028badf8b2140413051206110710080f090e0a0d0b0c0cc2a2"
+    + "d3828badf8b20700c04408c119eca202265f78d5c0f53b828badf8b20202c01d42828badf8b20e0dc0bf1d1e"
+    + "a778f6ce806406"
+  piece_file(body)
+}
+
+test "an earlier build's piece keeps its bytes, its card, its colors and its undo" with scenarios {
+  record = decode(earlier_file()) else panic("it can't be read")
+  expect record.encode() == earlier_file()
+  play(() => {
+    write_file("cards/pieces/piece-001", earlier_file())
+    write_file("cards/card-001.txt", art.card(record.version.piece.drawing.picture()))
+    table = start()
+    type_keys(table, "1 s")
+    expect bottom_line(table) == "Your card is saved as card-001.txt." and card_count() == 1
+    expect dots_on_table(table, ink_shade) == 233
+    expect washes_on_table(table, [:rose, :gold, :sky]) == [452, 452, 544]
+    type_keys(table, "r")
+    expect washes_on_table(table, [:rose, :violet, :gold, :sky]) == [0, 452, 452, 544]
+    type_keys(table, "d u u")
+    expect washes_on_table(table, [:rose, :paper]) == [452, 996 + mat_dots]
+    kill(table)
+  })
+}
+
+test "the same keys make the same marks as in an earlier build" with scenarios {
+  play(() => {
+    visit("6 e 3 9 e 3 e 2 e 1 c 1 a 8 u")
+    expect pieces() is [kept] and decode(earlier_file())?.version.piece == kept
   })
 }
 

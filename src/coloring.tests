@@ -53,3 +53,14 @@ test "Color the rest comes between No color and Undo, and its key works on that 
     expect after_typing("{page}a").state.drawing.marks.is_empty()
   }
 }
+
+// That's more colors than the easel lets wait.
+test "after 4,200 colorings the last one shows, and undo shows the one before" {
+  set_time_limit(120s)
+  var table = after_typing("6 6 2 2 7 7 c 4 n " + "12".repeat(2100))
+  gold = table.dots_of(:gold)
+  poppy = table.dots_of(:poppy)
+  expect table.ink() == 121 and gold.size == 168 and poppy.size == 1392
+  table.type_after(1s, "d u")
+  expect table.dots_of(:rose) == poppy and table.dots_of(:gold) == gold
+}

@@ -53,3 +53,6 @@ pub fn screen_after(output: Str) -> Frame {
 
 // What `cat` shows of a card.
 pub fn card_on_screen(card: Str) -> Frame { screen_after(card.replace("\n", "\r\n")) }
+
+// What's under the picture, on a screen of 24 rows.
+pub fn bottom_line(shown: Frame) -> Text { (shown.text().lines().get(23) else "").trim() }

@@ -130,6 +130,17 @@ test "a table that closes on a blank sheet shows its last card, unless that's go
   })
 }
 
+test "a table that only found a card names none when it closes on a blank sheet" with scenarios {
+  play(() => {
+    visit("6")
+    table = start()
+    type_keys(table, "1 f n")
+    expect bottom_line(table) == "Your card is saved as card-001.txt."
+    finish(table)
+    expect not table.terminal_output().contains("Saved as") and card_count() == 1
+  })
+}
+
 test "a picture that looks the same in another pattern makes no second card" with scenarios {
   play(() => {
     visit("6 s p \t \r \t \r")

@@ -1,6 +1,5 @@
-import codec
 import ./choices { Choice }
-import ./samples { record_after }
+import ./samples { piece_file, record_after }
 
 const every_kind: List<Choice> = [
   :change_length,
@@ -37,6 +36,5 @@ test "a file that's cut short, added to or changed in any byte isn't a piece" {
 test "a file that the first build with a shelf wrote still opens" {
   body = "c5205e508278d1e6e8e0824006b2ae8365259ca2c5b50183200714865fe160c0d95161c1fc01a5028badf8b2"
     + "00000100020003000400c0d9e21ea547ecc27b6406"
-  file = concat(["Gentle Pattern Painter piece\n", codec.from_hex(body) else panic("it's hex")])
-  expect decode(file)?.version.piece == record_after([:stroke(:right)]).version.piece
+  expect decode(piece_file(body))?.version.piece == record_after([:stroke(:right)]).version.piece
 }

@@ -1,4 +1,5 @@
 // What many tests start from or compare with: the table that some choices leave, with no keys.
+import codec
 import ./app { App }
 import ./art
 import ./choices { Choice }
@@ -38,3 +39,8 @@ pub const star: List<Choice> = strokes([
   :down_right,
   :up_right,
 ]) + [:open(:color)]
+
+// A piece's file, from all that follows its heading.
+pub fn piece_file(hex: Str) -> List<u8> {
+  concat(["Gentle Pattern Painter piece\n", codec.from_hex(hex) else panic("it's hex")])
+}

@@ -25,6 +25,13 @@ test "starting afresh saves the picture, and keeps the pattern" {
   expect table.state.drawing.marks.is_empty() and table.state.drawing.pattern is :vine
 }
 
+test "starting afresh lowers the pen, and keeps the stroke's length" {
+  var table = after_typing("e 6 l 2 f n")
+  expect table.text().contains("Lift the pen") and table.state.length is :long
+  table.type_after(1s, "6")
+  expect table.ink() == 33
+}
+
 test "on a full disk the picture stays, and can be saved later" {
   Fs.free_bytes = 0
   var table = after_typing("6 6fn")

@@ -53,9 +53,7 @@ pub fn frame(table: HostProcess) -> tui.Frame { dots.screen_after(table.terminal
 
 pub fn shows(table: HostProcess, text: Str) -> Bool { frame(table).text().contains(text) }
 
-pub fn bottom_line(table: HostProcess) -> Text {
-  (frame(table).text().lines().get(23) else "").trim()
-}
+pub fn bottom_line(table: HostProcess) -> Text { dots.bottom_line(frame(table)) }
 
 // The page's choices, each after a > if it's lit.
 pub fn titles(table: HostProcess) -> List<Text> {

@@ -31,6 +31,14 @@ test "the single key slows the light" {
   expect table.text().contains("> Faster light") and table.session.next_timeout() == 4s
 }
 
+test "+ and - change the pace by a second, down to 1 s" {
+  var table = Table.new()
+  for (key, seconds) in [("+", 1), ("+", 1), ("-", 2), ("-", 3)] {
+    table.type_after(1s, key)
+    expect table.bottom_line() == "The light stays for {seconds}s on each choice."
+  }
+}
+
 test "a long wait changes nothing, and the choices still come round" {
   var table = after_typing(space)
   before = copy table.state.drawing

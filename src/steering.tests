@@ -63,3 +63,14 @@ test "off the drawing page, the arrows move the light and not the pen" {
 test "redo brings back what was undone by mistake" {
   expect after_typing("6 6u ur r").state.drawing == after_typing("6 6").state.drawing
 }
+
+test "u does nothing on the menu, but r redoes there" {
+  var table = after_typing("6 9 m u")
+  expect table.ink() == 49
+  table.type_after(1s, "d u m")
+  expect table.ink() == 17
+  table.type_after(1s, "r")
+  expect table.ink() == 49
+  table.type_after(1s, "r")
+  expect table.bottom_line() == "There's nothing to redo."
+}

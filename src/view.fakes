@@ -33,6 +33,8 @@ pub fn Table.frame(edit self) -> tui.Frame {
 
 pub fn Table.text(edit self) -> Text { @frame().text() }
 
+pub fn Table.bottom_line(edit self) -> Text { dots.bottom_line(@frame()) }
+
 pub fn Table.dots_of(self, color: Color) -> List<Dot> { painted(@state.drawing, :wash(color)) }
 
 pub fn Table.ink(self) -> Int { painted(@state.drawing, :ink).size }
