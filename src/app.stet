@@ -1,14 +1,14 @@
 // The drawing table's state, and what each choice does to it. This module uses no ports.
 part app_proof
 
-import ./art
 import ./choices { Choice, Page }
 import ./drawing { Drawing, Mark }
 import ./grid { Direction, Dot, Stroke }
+import ./known_cards { Card, KnownCards }
 import ./light { Light }
 import ./listing { Entry, Listing, Slot }
 import ./picture { Color, Picture }
-import ./piece { CardNote, Length, Piece }
+import ./piece { Length, Piece }
 import ./presses { LastPick, Presses }
 
 // How long the light stays on each choice. Any less, and it would outrun a press's settling time.
@@ -20,10 +20,6 @@ pub const usual_pace = 2s
 
 // After a press the light stays a little longer, since the hand has to come off the key.
 const recovery_time = 1s
-
-pub data Card { name: Text, picture: Picture }
-
-pub fn Card.note(self) -> CardNote { CardNote.of(@name, art.card(@picture)) }
 
 pub type App {
   pub readonly drawing: Drawing,
@@ -50,21 +46,15 @@ pub type App {
   pub readonly waiting_since: Duration = 0s,
   was_just_pressed: Bool = true,
 
-  // The last card that this table saved, which may have been given away since, and the one that
-  // this sheet was on when a card was last due. Only the second makes the picture count as saved.
-  pub readonly last_card: Card? = none,
-  pub readonly seen_card: Card? = none,
-
-  // The piece's last card, which is kept with it.
-  pub readonly card_note: CardNote? = none,
+  pub readonly cards: KnownCards = KnownCards.new(),
 
   // What the last choice did, if the picture doesn't show that.
   pub notice: Text = "",
 }
   // Only a save, or a card that's found in the folder, makes a picture count as saved.
-  claim every method except [note_saved] { @last_card == old @last_card }
-  claim every method except [note_saved, note_found] {
-    @seen_card is none or @seen_card == old @seen_card
+  claim every method except [note_saved] { @cards.last_saved == old @cards.last_saved }
+  claim every method except [note_saved, note_checked] {
+    @cards.checked is none or @cards.checked == old @cards.checked
   }
 
 pub fn App.new(pace: Pace = usual_pace) -> App { App { drawing: Drawing.new(:flower), pace } }
@@ -232,48 +222,42 @@ pub fn App.choose(edit self, choice: Choice) {
   }
 }
 
-// Returns the picture, unless it's blank or is on the last card.
+// Returns the picture, unless it's blank or counts as saved.
 pub fn App.unsaved(self) -> Picture? {
   claim result == if @has_nothing_to_lose() { none } else { @drawing.picture() }
 
   sheet = @drawing.picture()
-  if sheet.is_blank() or @seen_card?.picture == sheet { none } else { sheet }
+  if sheet.is_blank() or @cards.name_for(sheet) is not none { none } else { sheet }
 }
 
 pub spec fn App.has_nothing_to_lose(self) -> Bool {
   sheet = @drawing.picture()
-  @is_on_last_card() or every dot: Dot { sheet.at(dot) == :wash(:paper) }
+  @is_on_checked_card() or every dot: Dot { sheet.at(dot) == :wash(:paper) }
 }
 
-pub spec fn App.is_on_last_card(self) -> Bool {
-  @seen_card is some(card) and card.picture == @drawing.picture()
+pub spec fn App.is_on_checked_card(self) -> Bool {
+  @cards.checked is some(card) and card.picture == @drawing.picture()
 }
 
 pub spec fn App.differs_only_in_card(self, other: App) -> Bool {
-  self == App { ..other, last_card: @last_card, seen_card: @seen_card, card_note: @card_note }
+  self == App { ..other, cards: @cards }
 }
 
-pub fn App.note_saved(edit self, name: Str) {
-  @last_card = Card { name, picture: @drawing.picture() }
-  @seen_card = @last_card
+// The picture has just been written to the card of this name.
+pub fn App.note_saved(edit self, name: Str) { @cards.note_saved(@card_named(name)) }
+
+// The picture has just been found on the card of this name, or on none.
+pub fn App.note_checked(edit self, found: Text?) {
+  @cards.note_checked(found.map(name => @card_named(name)))
 }
 
-pub fn App.note_found(edit self, name: Str) {
-  @seen_card = Card { name, picture: @drawing.picture() }
-}
-
-pub fn App.forget_seen_card(edit self) { @seen_card = none }
-
-// If the picture is on the last card, that's now the piece's last card too.
-pub fn App.note_card_in_piece(edit self) {
-  if @seen_card is some(card) and card.picture == @drawing.picture() { @card_note = card.note() }
-}
+fn App.card_named(self, name: Str) -> Card { Card { name, picture: @drawing.picture() } }
 
 fn App.card_notice(self) -> Text? {
-  claim (result is not none) == @is_on_last_card()
+  claim (result is not none) == @is_on_checked_card()
 
-  card = try @seen_card
-  if card.picture == @drawing.picture() { "Your card is saved as {card.name}." } else { none }
+  name = try @cards.name_for(@drawing.picture())
+  "Your card is saved as {name}."
 }
 
 // Whether the choice puts another sheet in the place of this one.
@@ -308,8 +292,7 @@ fn App.change_sheet(edit self, piece: Piece, reopened: Frozen<Entry>?) {
   @notice = @card_notice() else ""
   @sheet_number += 1
   @reopened = reopened
-  @seen_card = none
-  @card_note = reopened?.record.card
+  @cards.change_sheet(reopened?.record.card)
   @drawing = piece.drawing
   @is_pen_down = piece.is_pen_down
   @length = piece.length

@@ -1,8 +1,9 @@
 // Saves pictures as cards, which are numbered files in one folder.
 import file_changes
 import io
-import ./app { App, Card }
+import ./app { App }
 import ./art
+import ./known_cards { Card }
 import ./picture { Picture }
 import ./piece { CardNote }
 import ./shelf
@@ -26,37 +27,55 @@ pub fn save_if_new(edit state: App, folder: Path) {
       and path == card_path(folder, name)
   }
 
-  claim before App.note_found(noted, name) {
-    last io.read(path, _) returned text
-      and text == art.card(noted.drawing.picture())
-      and path == card_path(folder, name)
+  claim before App.note_checked(noted, found) {
+    if found is some(name) {
+      last io.read(path, _) returned text
+        and text == art.card(noted.drawing.picture())
+        and path == card_path(folder, name)
+    }
   }
 
   // That was in this very call, since a card from any earlier one may have been given away.
-  claim if state.is_on_last_card() { App.note_saved called or App.note_found called }
+  claim if state.is_on_checked_card() { App.note_saved called or found_a_card() }
 
   claim if succeeds { state.has_nothing_to_lose() }
   claim state.differs_only_in_card(old state)
   claim if fails {
-    state.last_card == old state.last_card and not state.has_nothing_to_lose()
+    state.cards.last_saved == old state.cards.last_saved and not state.has_nothing_to_lose()
   }
 
-  claim if App.note_found called or state.drawing.picture().is_blank() {
+  claim if found_a_card() or state.drawing.picture().is_blank() {
     succeeds and io.save_new never called
   }
 
-  look_for_card(edit state, folder)
+  state.note_checked(find_card(state, folder))
   if state.unsaved() is some(sheet) { save(edit state, folder, sheet) }
-  state.note_card_in_piece()
 }
 
-// Looks in the folder for a card that the picture is already on.
-fn look_for_card(edit state: App, folder: Path) {
-  state.forget_seen_card()
+spec fn found_a_card() -> Bool {
+  any App.note_checked(_, found) returned _ { found is not none }
+}
+
+// Returns the name of a card in the folder that the picture is already on.
+fn find_card(state: App, folder: Path) -> Text? {
   text = art.card(state.drawing.picture())
-  for note in last_cards(state, folder) {
-    if note.is_of(text) and has_card(folder, note.name, text) { return state.note_found(note.name) }
+  for note in candidates(state, folder) {
+    if note.is_of(text) and has_card(folder, note.name, text) { return note.name }
   }
+
+  none
+}
+
+// The only cards that are looked at are the piece's last and the table's.
+fn candidates(state: App, folder: Path) -> List<CardNote> {
+  var notes: List<CardNote?> = [state.cards.in_piece, state.cards.last_saved?.note()]
+
+  // Another table may have made the piece's card since the shelf was read.
+  if state.reopened is some(entry) and state.cards.in_piece == entry.record.card {
+    notes.push(shelf.read_piece(folder, entry.name)?.card catch _ { none })
+  }
+
+  notes.filter_map(note => note)
 }
 
 // A card that can't be read is as good as gone.
@@ -68,28 +87,16 @@ fn has_card(folder: Path, name: Str, text: Str) -> Bool {
 // The card to show at closing, just after `save_if_new`. A blank sheet has none, so then it's the
 // table's last, if that's still in the folder.
 pub fn to_show(state: App, folder: Path) -> Card? {
-  claim if state.seen_card is not none { result == state.seen_card }
-  claim if state.seen_card is none and result is some(card) {
+  claim if state.cards.checked is not none { result == state.cards.checked }
+  claim if state.cards.checked is none and result is some(card) {
     last io.read(path, _) returned text
       and text == art.card(card.picture)
       and path == card_path(folder, card.name)
   }
 
-  if state.seen_card is not none { return state.seen_card }
-  card = try state.last_card
+  if state.cards.checked is not none { return state.cards.checked }
+  card = try state.cards.last_saved
   if has_card(folder, card.name, art.card(card.picture)) { card } else { none }
-}
-
-// The piece's last card, and the table's.
-fn last_cards(state: App, folder: Path) -> List<CardNote> {
-  var notes: List<CardNote?> = [state.card_note, state.last_card?.note()]
-
-  // Another table may have made the piece's card since the shelf was read.
-  if state.reopened is some(entry) and state.card_note == entry.record.card {
-    notes.push(shelf.read_piece(folder, entry.name)?.card catch _ { none })
-  }
-
-  notes.filter_map(note => note)
 }
 
 fn save(edit state: App, folder: Path, sheet: Picture) {

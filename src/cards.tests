@@ -10,7 +10,7 @@ with Fs, Disk, FileInfo, FileControl = FakeDisk.new()
 fn save_stroke(direction: Direction) -> Text? {
   var state = after([:stroke(direction)])
   save_if_new(edit state, "cards") catch _ {}
-  state.last_card?.name
+  state.cards.last_saved?.name
 }
 
 fn holds(name: Str, direction: Direction) -> Bool {

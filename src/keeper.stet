@@ -61,7 +61,7 @@ fn Desk.note(edit self, state: App, now: Moment) {
     now
   }
 
-  record = Record { version: Version { piece, changed }, card: state.card_note }
+  record = Record { version: Version { piece, changed }, card: state.cards.in_piece }
   if @sitting.record == record { return }
   @sitting.record = record
   @is_due = true

@@ -35,7 +35,7 @@ claim never uses file_changes.Snapshot.replace_if_unchanged except [shelf.Place.
 
 // Nothing else can call a picture saved.
 claim never uses App.note_saved except [cards.save_if_new]
-claim never uses App.note_found except [cards.save_if_new]
+claim never uses App.note_checked except [cards.save_if_new]
 
 // A drawing table where one short stroke repeats into a whole pattern.
 data Options {
