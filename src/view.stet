@@ -1,19 +1,16 @@
-// What each key does.
+// Joins the table to the terminal. It hands on each key, runs the light's timer and draws the
+// screen.
 part reach_proof
 
-import system { FsError }
 import extra/term_ui as ui
-import extra/tui { Key, Mods }
+import extra/tui { Key }
+import ./actions { carry_out }
 import ./app { App }
-import ./cards
 import ./choices { Choice, Page }
-import ./grid { Direction }
 import ./keeper { Keeper }
-import ./light { Light }
+import ./keys { read_key }
 import ./pauses
-import ./presses { LastPick }
 import ./screen
-import ./shelf
 
 // This runs again after every key or timer, so it changes the state only inside a handler.
 pub fn show(edit state: App, folder: Path) {
@@ -56,140 +53,29 @@ fn handle_keys(edit state: App, folder: Path, has_room: Bool) -> Bool {
   now = ui.elapsed()
   var had_key = false
   ui.intercept_keys(event => {
-    (key, mods) = match event {
-      // This is a line feed. One that follows a carriage return comes too soon to count again.
-      :key(:char('j'), :ctrl) => (Key.enter, Mods.plain)
-      :key(sent, held) => (sent, held)
-      else => return false
-    }
-
-    // With Ctrl or Alt it isn't ours, but it's still another key.
-    if mods is not :plain | :shift {
-      state.last_pick = LastPick.new()
-
-      // A program that's suspended can't finish keeping its piece.
-      if key is :char('z') and mods is :ctrl { _ = keep_now(state, folder) }
-      return false
-    }
-
-    if not has_room {
-      note_repeat(edit state, key, now)
-    } else if read_key(edit state, key, now) is some(choice) {
-      carry_out(edit state, choice, folder)
-    }
-
-    had_key = true
-    true
+    input = keys.input_of(event)
+    handle_input(edit state, input, now, folder, has_room)
+    if input is :key(_) { had_key = true }
+    input is :key(_)
   })
 
   had_key
 }
 
-// Picks nothing, but keeps up with a held key, so that its next repeat isn't taken for a press.
-fn note_repeat(edit state: App, key: Key, now: Duration) {
-  if state.last_pick.is_repeated_by(lower_case(key), now) { return }
-  if key is :char(' ') | :enter and state.presses.is_echo(now) { _ = state.press(now) }
-}
+fn handle_input(edit state: App, input: keys.Input, now: Duration, folder: Path, has_room: Bool) {
+  match input {
+    :key(key) => if read_key(edit state, key, now, may_pick: has_room) is some(choice) {
+      carry_out(edit state, choice, folder)
+    }
+    :ctrl_z => {
+      keys.note_chord(edit state)
 
-fn carry_out(edit state: App, choice: Choice, folder: Path) {
-  // A choice is carried out once, unless its save fails.
-  claim App.choose.calls.size == if cards.save_if_new failed _ { 0 } else { 1 }
-  spec needs_card = choice is :save or (old state).is_left_by(choice)
-  claim before App.choose(ready, chosen) {
-    chosen == choice and (not needs_card or ready.has_nothing_to_lose())
+      // A program that's suspended can't finish keeping its piece.
+      _ = actions.keep_now(state, folder)
+    }
+    :other_chord => keys.note_chord(edit state)
+    :no_key => {}
   }
-
-  // A piece has a last try before it's left.
-  claim before App.choose(_, _) {
-    not (old state).is_left_by(choice) or keeper.keep_now returned _
-  }
-
-  claim needs_card == (cards.save_if_new called)
-  claim (ui.quit called) == (choice is :quit)
-
-  is_leaving = state.is_left_by(choice)
-  if (choice is :save or is_leaving) and not save_card(edit state, folder) { return }
-  unkept = if is_leaving { keep_now(state, folder) } else { none }
-  if choice is :open(:shelf) { read_shelf(edit state, folder) }
-  state.choose(choice)
-  if unkept is some(reason) { state.notice = "The piece you left wasn't kept: {reason}." }
-  Keeper.note(state, Clock.now())
-
-  // main saves the card, as it does however the program ends.
-  if choice is :quit { ui.quit() }
-}
-
-// Returns false if it failed, and tells the painter why.
-fn save_card(edit state: App, folder: Path) -> Bool {
-  cards.save_if_new(edit state, folder) catch e {
-    state.notice = "Your picture is still here, but it isn't saved: {e.reason}"
-    return false
-  }
-
-  true
-}
-
-fn keep_now(state: App, folder: Path) -> FsError? {
-  Keeper.note(state, Clock.now())
-  keeper.keep_now(folder)
-}
-
-// The table's own piece is kept first, so that it's listed as it is now.
-fn read_shelf(edit state: App, folder: Path) {
-  _ = keeper.keep_now(folder)
-  state.light.offer(shelf.read(folder, Keeper.place()))
-}
-
-// Returns the choice that a key picks, if any. Every one comes from a page, so the single key can
-// pick it too.
-fn read_key(edit state: App, typed: Key, now: Duration) -> Choice? {
-  // Only the choice, once it's carried out, can touch the drawing.
-  claim state.drawing == old state.drawing
-
-  key = lower_case(typed)
-
-  // This comes first, since the first press may have changed what the key means.
-  if state.last_pick.is_repeated_by(key, now) { return none }
-  if key is :enter and state.light.mode is :moved {
-    state.last_pick = LastPick.of(key, now)
-    return state.light.pick_by_hand()
-  }
-
-  if key is :char(' ') | :enter { return state.press(now) }
-  if key is :tab or (key is :up | :down and state.light.page is not :draw) {
-    state.light.step(is_forward: key is not :up)
-    return none
-  }
-
-  choice = try shortcut_choice(state.light, key)
-  state.last_pick = LastPick.of(key, now)
-
-  // Someone who uses shortcuts has no need of a moving light.
-  state.light.switch_off()
-  choice
-}
-
-// A letter is the same key with Shift or Caps Lock.
-fn lower_case(key: Key) -> Key {
-  if key is :char(char) { :char(char.lower_ascii()) } else { key }
-}
-
-fn shortcut_choice(light: Light, key: Key) -> Choice? {
-  if key is :char(char) { return light.page.choice_for(char, light.pieces) }
-  if light.page is :draw { :stroke(try steering(key)) } else { none }
-}
-
-// The diagonals are the corners of a number pad with Num Lock off.
-table steering(key: Key) -> Direction? {
-  :up        => :up
-  :page_up   => :up_right
-  :right     => :right
-  :page_down => :down_right
-  :down      => :down
-  :end       => :down_left
-  :left      => :left
-  :home      => :up_left
-  else       => none
 }
 
 // Once any key has picked a choice, its repeats pick nothing, for as long as it's held, on any
@@ -213,7 +99,7 @@ pub fn a_held_key_picks_once(start: App, key: Key, times: [Duration]) -> Bool {
 
 // Whether the key, arriving now, would be taken for a repeat.
 spec fn is_held(state: App, key: Key, now: Duration) -> Bool {
-  if state.last_pick.key == lower_case(key) { return state.last_pick.presses.is_echo(now) }
+  if state.last_pick.key == keys.lower_case(key) { return state.last_pick.presses.is_echo(now) }
   (key is :char(' ') or (key is :enter and state.light.mode is not :moved))
     and state.presses.is_echo(now)
 }
