@@ -92,25 +92,6 @@ pub fn Light.show_older(edit self) {
   @pieces.show_older()
 }
 
-// From any state of a cycling light, each choice on its page is lit within one round. That's true
-// again after a miss, however many rounds have gone by.
-pub fn every_choice_comes_round(start: Light, wanted: Size) -> Bool {
-  require start.mode is :cycling, wanted < start.choices().size
-  claim result
-
-  offered = start.choices()
-  wait = wanted - start.position + if wanted < start.position { offered.size } else { 0 }
-  var light = copy start
-  for ticks in 0..wait {
-    invariant light.position == start.position + ticks
-      or light.position == start.position + ticks - offered.size
-
-    light.tick()
-  }
-
-  wait < offered.size and light.press() == offered[wanted]
-}
-
 test "a light that's off comes on without picking anything" {
   var light = Light.new()
   light.switch_off()

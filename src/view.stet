@@ -1,6 +1,6 @@
 // Joins the table to the terminal. It hands on each key, runs the light's timer and draws the
 // screen.
-part reach_proof
+part key_proof
 
 import extra/term_ui as ui
 import extra/tui { Key }
@@ -76,45 +76,4 @@ fn handle_input(edit state: App, input: keys.Input, now: Duration, folder: Path,
     :other_chord => keys.note_chord(edit state)
     :no_key => {}
   }
-}
-
-// Once any key has picked a choice, its repeats pick nothing, for as long as it's held, on any
-// keyboard that leaves less than 0.75 s before each repeat.
-pub fn a_held_key_picks_once(start: App, key: Key, times: [Duration]) -> Bool {
-  require times.size >= 1
-  require every i in 1..times.size { times[i] - times[i - 1] < 750ms }
-  claim result
-
-  var state = copy start
-  choice = read_key(edit state, key, times[0]) else return true
-  state.choose(choice)
-  for i in 1..times.size {
-    invariant if i < times.size { is_held(state, key, times[i]) }
-
-    if read_key(edit state, key, times[i]) is not none { return false }
-  }
-
-  true
-}
-
-// Whether the key, arriving now, would be taken for a repeat.
-spec fn is_held(state: App, key: Key, now: Duration) -> Bool {
-  if state.last_pick.key == keys.lower_case(key) { return state.last_pick.presses.is_echo(now) }
-  (key is :char(' ') or (key is :enter and state.light.mode is not :moved))
-    and state.presses.is_echo(now)
-}
-
-// Whatever a helper did before, each unhurried press of a switch picks what's lit, and every press
-// after the first leaves the light cycling. From there, every choice comes round.
-pub fn a_switch_is_never_stranded(start: App, switch: Key, now: Duration, later: Duration) -> Bool {
-  require switch is :char(' ') | :enter, later - now >= 750ms
-  proved require start.presses.is_settled(now), start.last_pick.presses.is_settled(now)
-  claim result
-
-  var state = copy start
-  first = read_key(edit state, switch, now)
-  if first is some(choice) { state.choose(choice) }
-  lit = state.light.lit()
-  second = read_key(edit state, switch, later)
-  first == start.light.lit() and second == lit and state.light.mode is :cycling
 }

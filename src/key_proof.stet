@@ -1,6 +1,50 @@
-// The proof that a switch reaches any choice. It plays a painter who only waits and presses,
-// through the same functions that the timer and the keys call.
+// The proofs about keys: a held key picks once, and a switch reaches every choice and every piece.
+// Each plays a painter, through the same functions that the timer and the keys call.
 part of view
+
+// Once any key has picked a choice, its repeats pick nothing, for as long as it's held, on any
+// keyboard that leaves less than 0.75 s before each repeat.
+pub fn a_held_key_picks_once(start: App, key: Key, times: [Duration]) -> Bool {
+  require times.size >= 1
+  require every i in 1..times.size { times[i] - times[i - 1] < 750ms }
+  claim result
+
+  var state = copy start
+  choice = read_key(edit state, key, times[0]) else return true
+  state.choose(choice)
+  for i in 1..times.size {
+    invariant if i < times.size { is_held(state, key, times[i]) }
+
+    if read_key(edit state, key, times[i]) is not none { return false }
+  }
+
+  true
+}
+
+// Whether the key, arriving now, would be taken for a repeat.
+spec fn is_held(state: App, key: Key, now: Duration) -> Bool {
+  if state.last_pick.key == keys.lower_case(key) { return state.last_pick.presses.is_echo(now) }
+  (key is :char(' ') or (key is :enter and state.light.mode is not :moved))
+    and state.presses.is_echo(now)
+}
+
+// Whatever a helper did before, each unhurried press of a switch picks what's lit, and every press
+// after the first leaves the light cycling.
+//
+// The next proof only says what the last press picks. This one adds that the first presses pick
+// just what's shown, and it has no exception for Save and quit.
+pub fn a_switch_is_never_stranded(start: App, switch: Key, now: Duration, later: Duration) -> Bool {
+  require switch is :char(' ') | :enter, later - now >= 750ms
+  proved require start.presses.is_settled(now), start.last_pick.presses.is_settled(now)
+  claim result
+
+  var state = copy start
+  first = read_key(edit state, switch, now)
+  if first is some(choice) { state.choose(choice) }
+  lit = state.light.lit()
+  second = read_key(edit state, switch, later)
+  first == start.light.lit() and second == lit and state.light.mode is :cycling
+}
 
 // Whatever a helper did before, six unhurried presses at most pick any choice but the shelf's own:
 // two to set the light cycling, three to open pages, and one for the choice. The one exception is a
@@ -131,7 +175,8 @@ fn go_to(edit state: App, page: Page, switch: Key, now: Duration, folder: Path) 
   press_once(edit state, switch, now, folder)
 }
 
-// Watches the light for less than one round, until it's on the choice.
+// Watches the light for less than one round, until it's on the choice. That's from any state of a
+// cycling light, so a choice that was missed comes round again.
 fn wait_for(edit state: App, choice: Choice) {
   proved require state.light.mode is :cycling, state.light.choices().has(choice)
   claim never panics
