@@ -408,7 +408,6 @@ fn App.open(edit self, page: Page) {
 
 // Undoing a color goes back to its shape, ready for another. For several, that's the first.
 fn App.undo(edit self) {
-  if @drawing.marks.last() is :fill(spot, _) { @choose_shape(spot) }
-  if @drawing.marks.last() is :fills(fills) { @choose_shape(fills[0].spot) }
+  if @drawing.marks.last()?.fill_at(0) is some(fill) { @choose_shape(fill.spot) }
   if not @drawing.undo() { @notice = "There's nothing to undo." }
 }

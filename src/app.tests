@@ -235,10 +235,7 @@ test "Color the rest gives the plain painter's picture" (
   colors: [(Hops, Color); 3],
 ) {
   var app = partly_colored(pattern, steps, colors), painter = Painter.new(app.drawing.pattern)
-  for mark in app.drawing.marks {
-    if mark is :line(stroke) { painter.draw(stroke) }
-    if mark is :fill(spot, color) { painter.fill(spot, color) }
-  }
+  for mark in app.drawing.marks { painter.add(mark) }
 
   painter.color_rest(app.drawing.picture().spots())
   app.choose(:color_rest)

@@ -11,11 +11,33 @@ import ./symmetry { Pattern }
 
 pub type Mark =
   | line(Stroke)
-  | travel(Stroke)  // a move with the pen lifted
-  | fill(Dot, Color)
-  | fills(Fills)  // several colors that are one step for undo
+  | travel(Stroke)    // a move with the pen lifted
+  | fill(Dot, Color)  // a color that was picked
+  | fills(Fills)      // all of Color the rest, which is one step for undo
 
 pub type Fills = List<Fill> where it.size > 0
+
+// One of the colors that a mark puts on, or none past the last. Code reads them only through this.
+//
+// A `:fill` does just what a `:fills` of one does. But it was in pieces' files before there was
+// Color the rest, and those files' bytes must stay as they are, so both cases remain.
+pub fn Mark.fill_at(self, position: Size) -> Fill? {
+  claim result == fills_of(self).get(position)
+
+  match self {
+    :line(_) | :travel(_) => none
+    :fill(spot, color) => if position == 0 { Fill { spot, color } } else { none }
+    :fills(fills) => fills.get(position)
+  }
+}
+
+spec fn fills_of(mark: Mark) -> [Fill] {
+  match mark {
+    :line(_) | :travel(_) => []
+    :fill(spot, color) => [Fill { spot, color }]
+    :fills(fills) => fills
+  }
+}
 
 pub type Drawing {
   pub readonly pattern: Pattern,

@@ -46,11 +46,7 @@ test "any marks give the plain painter's picture" (pattern: Pattern, marks: [Mar
   var drawing = Drawing.new(pattern), painter = Painter.new(pattern)
   for mark in marks {
     drawing.add(mark)
-    if mark is :line(stroke) { painter.draw(stroke) }
-    if mark is :fill(spot, color) { painter.fill(spot, color) }
-    if mark is :fills(fills) {
-      for fill in fills { painter.fill(fill.spot, fill.color) }
-    }
+    painter.add(mark)
   }
 
   expect painter.matches(drawing.picture())

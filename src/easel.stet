@@ -35,16 +35,17 @@ fn Easel.add(edit self, mark: Mark) {
 
   spec before = @picture()
   proof picture.lines_make_the_shapes(@sheet, before)
-  match mark {
-    :line(stroke) => @draw(stroke)
-    :travel(_) => {}
-    :fill(spot, color) => @fill(Fill { spot, color })
-    :fills(fills) => for done, fill in fills {
-      invariant every dot: Dot { @at(dot) == before.paint_after(fills[..done], dot) }
+  if mark is :line(stroke) { return @draw(stroke) }
+  spec fills = fills_of(mark)
+  var done = 0
+  while mark.fill_at(done) is some(fill) {
+    decreases fills.size - done
+    invariant done <= fills.size
+    invariant every dot: Dot { @at(dot) == before.paint_after(fills[..done], dot) }
 
-      proof picture.lines_make_the_shapes(@sheet, before)
-      @fill(fill)
-    }
+    proof picture.lines_make_the_shapes(@sheet, before)
+    @fill(fill)
+    done += 1
   }
 }
 

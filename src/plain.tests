@@ -1,5 +1,6 @@
 // A slow, plain painter for tests to compare with. It copies each dot to its twins one move at a
 // time, on a plane that's larger than the sheet, and knows nothing of homes.
+import ./drawing { Mark }
 import ./grid { Dot }
 import ./picture { Color, Paint, Picture }
 import ./symmetry { Pattern }
@@ -38,6 +39,16 @@ fn moves(pattern: Pattern, place: Place) -> List<Place> {
 pub type Painter { pattern: Pattern, paints: Map<Place, Paint> = Map() }
 
 pub fn Painter.new(pattern: Pattern) -> Painter { Painter { pattern } }
+
+// This takes the mark apart itself, so that it checks `Mark.fill_at` too.
+pub fn Painter.add(edit self, mark: Mark) {
+  match mark {
+    :line(stroke) => @draw(stroke)
+    :travel(_) => {}
+    :fill(spot, color) => @fill(spot, color)
+    :fills(fills) => for fill in fills { @fill(fill.spot, fill.color) }
+  }
+}
 
 pub fn Painter.draw(edit self, stroke: [Dot]) {
   var waiting: List<Place> = stroke.map(dot => (Int(dot.x), Int(dot.y)))
