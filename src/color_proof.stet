@@ -1,4 +1,5 @@
-// What it means for a color to stay with the painter's own twin.
+// What the claims about coloring mean, and their lemmas: first that a color stays with the
+// painter's own twin, and then that Color the rest colors just what's bare.
 part of drawing
 
 // The mark's spot may be anywhere in the chosen shape or its twins.
@@ -25,7 +26,7 @@ spec fn Drawing.lacks_in(self, pattern: Pattern, twin: [Dot], spot: Dot, color: 
 }
 
 proof fn spot_colors_the_twin(drawing: Drawing, twin: [Dot], spot: Dot, color: Color) {
-  require picture.is_one_piece(twin), twin.has(spot)
+  require picture.is_one_patch(twin), twin.has(spot)
   require every pattern: Pattern { not drawing.lacks_in(pattern, twin, spot, color) }
   claim drawing.keeps_color(twin, color)
 
@@ -36,7 +37,7 @@ proof fn spot_colors_the_twin(drawing: Drawing, twin: [Dot], spot: Dot, color: C
     }
   } by {
     if drawing.tried_in(pattern).picture().is_outlined(twin) {
-      picture.piece_is_joined(drawing.tried_in(pattern).picture(), twin, spot)
+      picture.patch_is_joined(drawing.tried_in(pattern).picture(), twin, spot)
       picture.a_shape_is_one_color(drawing.tried_in(pattern).picture(), spot)
     }
   }

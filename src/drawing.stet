@@ -1,4 +1,4 @@
-// A piece of work: the marks that the painter made, and the pattern that repeats them.
+// A drawing: the marks that the painter made, and the pattern that repeats them.
 //
 // The picture is worked out from those two each time, and never stored. That's why a change of
 // pattern can't damage it.

@@ -228,7 +228,7 @@ fn neighbors(dot: Dot) -> List<Dot> {
 // Of the shape that `spot` is in and its twins, returns the one that has the most dots beside
 // `own_strokes`. A tie goes to the one that comes nearest the center.
 pub fn Picture.own_twin(self, spot: Dot, own_strokes: Set<Dot>) -> List<Dot> {
-  claim is_one_piece(result) and @is_outlined(result)
+  claim is_one_patch(result) and @is_outlined(result)
   claim every dot in result { @are_joined(spot, dot) }
 
   homes = Set.of(@shape_at(spot))
@@ -236,14 +236,14 @@ pub fn Picture.own_twin(self, spot: Dot, own_strokes: Set<Dot>) -> List<Dot> {
   var twins = List<List<Dot>>(), seen = Set<Dot>()
   for dot in inside.sorted_by(dot => dot.distance_squared()) {
     invariant every twin in twins {
-      is_one_piece(twin)
+      is_one_patch(twin)
         and @is_outlined(twin)
         and every member in twin { @are_joined(spot, member) }
     }
 
     if seen.has(dot) { continue }
     twin = @twin_at(dot)
-    proof piece_is_joined(self, twin, dot)
+    proof patch_is_joined(self, twin, dot)
     proof same_shape(self, spot, dot)
     seen.extend(twin)
     twins.push(twin)
@@ -255,19 +255,19 @@ pub fn Picture.own_twin(self, spot: Dot, own_strokes: Set<Dot>) -> List<Dot> {
 
 // Returns the dots of the one shape that `spot` is in, as it lies on the sheet, without its twins.
 fn Picture.twin_at(self, spot: Dot) -> List<Dot> {
-  claim is_one_piece(result) and result[0] == spot
+  claim is_one_patch(result) and result[0] == spot
   claim @at(spot) is :ink or @is_outlined(result)
 
   var found: List<Dot> = [spot], seen = Set.of([spot]), done = 0
   while done < found.size {
     // What's found hangs together, and has all that's clear beside the dots that are done.
-    invariant found[0] == spot and is_one_piece(found)
+    invariant found[0] == spot and is_one_patch(found)
     invariant every i in 0..done { @is_hemmed_in(found, found[i]) }
     invariant every dot: Dot { seen.has(dot) == found.has(dot) }
     invariant every dot in found { dot == spot or @at(dot) is not :ink }
 
     fresh = neighbors(found[done]).filter(next => not seen.has(next) and @at(next) is not :ink)
-    proof piece_grows(self, found, done, fresh)
+    proof patch_grows(self, found, done, fresh)
     seen.extend(fresh)
     found.append(fresh)
     done += 1

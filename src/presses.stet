@@ -6,7 +6,7 @@ import extra/tui { Key }
 // their repeats or between them.
 const settling_time = 750ms
 
-// Times are measured from the start of the program, leaving out its saves and redraws.
+// Times are by the table's own clock, which stops for all of the table's work (see pauses.stet).
 pub type Presses { last_heard: Duration? = none }
 
 pub fn Presses.new() -> Presses { Presses {} }

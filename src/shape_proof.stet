@@ -344,8 +344,8 @@ proof fn shapes_end_at_lines(picture: Picture, spot: Dot) {
   }
 }
 
-// Whether each dot after the first is beside an earlier one, so that they all hang together.
-pub spec fn is_one_piece(dots: [Dot]) -> Bool {
+// A patch is dots that hang together: each after the first is beside an earlier one.
+pub spec fn is_one_patch(dots: [Dot]) -> Bool {
   dots.size > 0 and every i in 1..dots.size {
     any j in 0..i { grid.are_beside(dots[j], dots[i]) }
   }
@@ -362,46 +362,46 @@ spec fn Picture.is_hemmed_in(self, dots: [Dot], dot: Dot) -> Bool {
   }
 }
 
-// Adding all that's clear beside one dot of a piece hems that dot in, and keeps the piece whole.
-proof fn piece_grows(picture: Picture, piece: [Dot], done: Int, fresh: [Dot]) {
-  require 0 <= done < piece.size, is_one_piece(piece)
-  require every i in 0..done { picture.is_hemmed_in(piece, piece[i]) }
+// Adding all that's clear beside one dot of a patch hems that dot in, and keeps the patch whole.
+proof fn patch_grows(picture: Picture, patch: [Dot], done: Int, fresh: [Dot]) {
+  require 0 <= done < patch.size, is_one_patch(patch)
+  require every i in 0..done { picture.is_hemmed_in(patch, patch[i]) }
   require every next: Dot {
     fresh.has(next)
-      == (grid.are_beside(piece[done], next)
-        and not piece.has(next)
+      == (grid.are_beside(patch[done], next)
+        and not patch.has(next)
         and picture.at(next) is not :ink)
   }
 
-  spec grown = piece + fresh
-  claim is_one_piece(grown)
+  spec grown = patch + fresh
+  claim is_one_patch(grown)
   claim every i in 0..done + 1 { picture.is_hemmed_in(grown, grown[i]) }
 }
 
-// A piece that no line crosses is in one shape, whatever the pattern.
-pub proof fn piece_is_joined(picture: Picture, piece: [Dot], spot: Dot) {
-  require is_one_piece(piece), piece.has(spot)
-  require every dot in piece { picture.at(dot) is not :ink }
-  claim every dot in piece { picture.are_joined(spot, dot) }
+// A patch that no line crosses is in one shape, whatever the pattern.
+pub proof fn patch_is_joined(picture: Picture, patch: [Dot], spot: Dot) {
+  require is_one_patch(patch), patch.has(spot)
+  require every dot in patch { picture.at(dot) is not :ink }
+  claim every dot in patch { picture.are_joined(spot, dot) }
 
-  prove every i, dot in piece { picture.are_joined(piece[0], dot) } by {
-    joined_to_first(picture, piece, i)
+  prove every i, dot in patch { picture.are_joined(patch[0], dot) } by {
+    joined_to_first(picture, patch, i)
   }
 
-  same_shape(picture, piece[0], spot)
+  same_shape(picture, patch[0], spot)
 }
 
-proof fn joined_to_first(picture: Picture, piece: [Dot], i: Int) {
-  require is_one_piece(piece), 0 <= i < piece.size
-  require every dot in piece { picture.at(dot) is not :ink }
-  claim picture.are_joined(piece[0], piece[i])
+proof fn joined_to_first(picture: Picture, patch: [Dot], i: Int) {
+  require is_one_patch(patch), 0 <= i < patch.size
+  require every dot in patch { picture.at(dot) is not :ink }
+  claim picture.are_joined(patch[0], patch[i])
   decreases i
 
   prove every j in 0..i {
-    if grid.are_beside(piece[j], piece[i]) { picture.are_joined(piece[0], piece[i]) }
+    if grid.are_beside(patch[j], patch[i]) { picture.are_joined(patch[0], patch[i]) }
   } by {
-    joined_to_first(picture, piece, j)
-    joined_one_further(picture, piece[0], piece[j], piece[i])
+    joined_to_first(picture, patch, j)
+    joined_one_further(picture, patch[0], patch[j], patch[i])
   }
 }
 

@@ -1,5 +1,4 @@
-// Joins the table to the terminal. It hands on each key, runs the light's timer and draws the
-// screen.
+// Joins the table to the terminal: hands on each key, runs the light's timer and draws the screen.
 part key_proof
 
 import extra/term_ui as ui
