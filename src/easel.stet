@@ -34,7 +34,6 @@ fn Easel.add(edit self, mark: Mark) {
   claim every dot: Dot { @at(dot) == paint_after((old self).picture(), mark, dot) }
 
   spec before = @picture()
-  proof picture.lines_make_the_shapes(@sheet, before)
   if mark is :line(stroke) { return @draw(stroke) }
   spec fills = fills_of(mark)
   var done = 0
